@@ -1,0 +1,16 @@
+# Notes
+
+## Open questions
+- **How large may a maze be?** SPEC.md gives only the kilobyte. A 32 x 32 distance map wouldn't fit in it, so the limit is the classic 16 x 16.
+- **Is the best route the shortest or the quickest?** It's taken to be the quickest, so a long straight can beat a shorter zigzag.
+- **How long should the robot explore?** It goes to the goal and back once. A quicker route may lie in the part that it never saw.
+- **What is it told beforehand?** As in a contest: the maze's size (and so its outer wall), the start and the goal. It isn't told any inner wall.
+
+## Rules that must always hold
+1. The robot decides only from walls that it has sensed, and its map is never wrong.
+2. It always has room to brake, even if its plan isn't ready, and never asks more of its motors than their acceleration.
+3. It drives only through passages that it knows are open, above all in the timed run.
+4. It calls the goal unreachable only when that's true, and otherwise gets there.
+5. The timed run takes the quickest route that it knows.
+6. It never repairs more cells in a tick than it's allowed.
+7. All that it remembers fits in under a kilobyte, with two bits for each wall.
