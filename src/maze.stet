@@ -1,0 +1,110 @@
+// The real maze, and the usual micromouse text format for it. North is up:
+//
+//   o---o---o
+//   | G     |
+//   o---o   o
+//   | S     |
+//   o---o---o
+
+import ./cell_set { CellSet }
+import ./grid { Cell, Grid, Heading, Side, cell_at, max_slots }
+
+pub data Maze { grid: Grid, walls: [Bool; max_slots], start: Cell, goals: CellSet }
+
+// Returns the cell that a step leads to, or none if a wall is in the way.
+pub fn Maze.exit(self, cell: Cell, heading: Heading) -> Cell? {
+  edge = try @grid.edge(cell, heading)
+  if @walls[edge.slot] { none } else { edge.to }
+}
+
+pub table Problem | message: Str {
+  bad_width       | "expected a top wall such as o---o---o, of 1 to 16 cells"
+  bad_height      | "expected 1 to 16 rows of cells, each with a line of posts above and below"
+  bad_length      | "this line isn't as long as the first"
+  bad_post        | "expected a post, which is 'o' or '+'"
+  bad_wall        | "expected a wall or a gap"
+  open_outer_wall | "the outer wall has a gap"
+  bad_mark        | "expected a cell that's blank, or has S or G in its middle"
+  second_start    | "there's already a start"
+  no_start        | "no cell is marked S, for the start"
+  no_goal         | "no cell is marked G, for the goal"
+}
+
+// The place is a line and a column, counted from 1. A problem with the whole maze has none.
+pub data BadMaze { problem: Problem, place: (Int, Int)? = none }
+
+BadMaze is Shown {
+  fn text(self) -> Text {
+    (line, column) = @place else return @problem.message
+    "line {line}, column {column}: {@problem.message}"
+  }
+}
+
+pub fn parse(text: Str) -> Maze fails BadMaze {
+  lines = text.trim_end().lines().map(line => line.trim_end().bytes)
+  grid = measure(lines)
+  (width, height) = (Int(grid.width), Int(grid.height))
+  for y, line in lines {
+    if line.size != 4 * width + 1 { fail bad(:bad_length, y, 0) }
+  }
+
+  var walls = [false; max_slots], start: Cell? = none, goals = CellSet.new()
+  for row in reverse 0..height {
+    for column in 0..width {
+      cell = cell_at(column, row)
+      (y, x) = (2 * (height - 1 - row) + 1, 4 * column + 2)  // The middle of the cell.
+      check_posts(lines, y, x)
+      for heading in Heading.all {
+        is_wall = read_wall(lines, y, x, heading, is_outer: grid.edge(cell, heading) is none)
+        if grid.edge(cell, heading) is some(edge) { walls[edge.slot] = is_wall }
+      }
+
+      match lines[y][x - 1..x + 2] {
+        [' ', ' ', ' '] => {}
+        [' ', 'G', ' '] => goals.add(cell)
+        [' ', 'S', ' '] if start is none => start = cell
+        [' ', 'S', ' '] => fail bad(:second_start, y, x)
+        else => fail bad(:bad_mark, y, x - 1)
+      }
+    }
+  }
+
+  if goals.is_empty() { fail BadMaze { problem: :no_goal } }
+  Maze { grid, walls, start: start else fail BadMaze { problem: :no_start }, goals }
+}
+
+fn measure(lines: [[u8]]) -> Grid fails BadMaze {
+  claim if succeeds { lines.size == 2 * result.height + 1 }
+
+  top = lines.first() else fail bad(:bad_width, 0, 0)
+  if top.size % 4 != 1 { fail bad(:bad_width, 0, 0) }
+  width = Side.of(top.size / 4) else fail bad(:bad_width, 0, 0)
+  if lines.size % 2 != 1 { fail BadMaze { problem: :bad_height } }
+  height = Side.of(lines.size / 2) else fail BadMaze { problem: :bad_height }
+  Grid { width, height }
+}
+
+// Checks the four corners of the cell whose middle is at byte x of line y.
+fn check_posts(lines: [[u8]], y: Int, x: Int) fails BadMaze {
+  for (line, at) in [(y - 1, x - 2), (y - 1, x + 2), (y + 1, x - 2), (y + 1, x + 2)] {
+    if lines[line][at] is not 'o' | '+' { fail bad(:bad_post, line, at) }
+  }
+}
+
+// Returns whether a wall is drawn on one side of the cell whose middle is at byte x of line y.
+fn read_wall(lines: [[u8]], y: Int, x: Int, side: Heading, is_outer: Bool) -> Bool fails BadMaze {
+  (line, at, wall) = match side {
+    :north => (y - 1, x - 1, "---")
+    :east => (y, x + 2, "|")
+    :south => (y + 1, x - 1, "---")
+    :west => (y, x - 2, "|")
+  }
+
+  drawn = lines[line][at..at + wall.size]
+  if drawn == wall.bytes { return true }
+  if drawn.any(byte => byte != ' ') { fail bad(:bad_wall, line, at) }
+  if is_outer { fail bad(:open_outer_wall, line, at) }
+  false
+}
+
+fn bad(problem: Problem, y: Size, x: Size) -> BadMaze { BadMaze { problem, place: (y + 1, x + 1) } }
