@@ -1,0 +1,55 @@
+// What the robot knows of the walls, at two bits each.
+import ./grid { Cell, Grid, Heading, Slot, max_slots }
+
+pub type Wall = unknown | open | closed
+
+const slots_per_byte = 4
+const known_bit: u8 = 0b01
+const closed_bit: u8 = 0b10
+
+pub type WallMap { pub readonly grid: Grid, bits: [u8; max_slots / slots_per_byte] }
+
+pub fn WallMap.new(grid: Grid) -> WallMap {
+  claim result.grid == grid
+  claim every slot: Slot { result.at(slot) is :unknown }
+
+  WallMap { grid, bits: [0; max_slots / slots_per_byte] }
+}
+
+pub fn WallMap.at(self, slot: Slot) -> Wall {
+  pair = @bits[slot / slots_per_byte] >> shift_of(slot)
+  if pair & known_bit == 0 { :unknown } else if pair & closed_bit == 0 { :open } else { :closed }
+}
+
+// Records a wall or a gap, and returns whether that's news. What's known already is never changed.
+pub fn WallMap.record(edit self, slot: Slot, is_wall: Bool) -> Bool {
+  claim result == ((old self).at(slot) is :unknown)
+  claim if result {
+    @at(slot) == if is_wall { Wall.closed } else { Wall.open }
+  } else {
+    self == old self
+  }
+
+  claim every other: Slot { other == slot or @at(other) == (old self).at(other) }
+  claim @grid == old @grid
+
+  if @at(slot) is not :unknown { return false }
+  pair = if is_wall { known_bit | closed_bit } else { known_bit }
+  at = slot / slots_per_byte
+  @bits[at] = (@bits[at] & ~(closed_bit << shift_of(slot))) | (pair << shift_of(slot))
+  true
+}
+
+// Returns the next cell, unless a wall is known to be in the way. Exploring plans by these.
+pub fn WallMap.possible_exit(self, cell: Cell, heading: Heading) -> Cell? {
+  edge = try @grid.edge(cell, heading)
+  if @at(edge.slot) is :closed { none } else { edge.to }
+}
+
+// Returns the next cell, if the way is known to be open. The robot only ever drives through these.
+pub fn WallMap.known_exit(self, cell: Cell, heading: Heading) -> Cell? {
+  edge = try @grid.edge(cell, heading)
+  if @at(edge.slot) is :open { edge.to } else { none }
+}
+
+fn shift_of(slot: Slot) -> Int { 2 * (slot % slots_per_byte) }
