@@ -1,0 +1,99 @@
+// A flood-fill map of how many steps each cell is from a target, which is repaired a cell at a
+// time.
+//
+// A wall that hasn't been seen counts as open, so a new wall can only make distances longer. The
+// usual repair raises a cell to one more than its lowest neighbor, but then a dead end climbs two
+// steps a pass, and a sealed one never stops. So this repair has two stages. It first drains every
+// cell that has lost its way down, and then floods the dry cells again from their shore.
+import ./cell_set { CellSet }
+import ./grid { Cell, Heading, max_cells }
+import ./wall_map { WallMap }
+
+// The distance of a cell that the flood hasn't reached.
+const dry: u16 = 0xffff
+
+pub type Flood {
+  distances: [u16; max_cells],
+  doubted: CellSet,    // These may have lost their way down.
+  spreading: CellSet,  // These may be able to lower a neighbor.
+  latest: Cell = 0,    // The cell that was repaired last.
+}
+
+pub fn Flood.new(targets: CellSet) -> Flood {
+  var distances = [dry; max_cells]
+  for cell in 0..max_cells {
+    if targets.has(u8(cell)) { distances[cell] = 0 }
+  }
+
+  Flood { distances, doubted: CellSet.new(), spreading: targets }
+}
+
+// Until the flood has settled, its distances may be wrong.
+pub fn Flood.is_settled(self) -> Bool { @doubted.is_empty() and @spreading.is_empty() }
+
+// Returns none if the flood doesn't reach the cell.
+pub fn Flood.distance(self, cell: Cell) -> u16? {
+  if @distances[cell] == dry { none } else { @distances[cell] }
+}
+
+// Call this when a wall is found between two cells. Only the higher can have been relying on it.
+pub fn Flood.note_wall(edit self, one: Cell, other: Cell) {
+  if @distances[other] < @distances[one] < dry { @doubted.add(one) }
+  if @distances[one] < @distances[other] < dry { @doubted.add(other) }
+}
+
+// Repairs one cell, by looking at its four neighbors. Returns false if there was nothing to do.
+pub fn Flood.repair_one(edit self, map: WallMap) -> Bool {
+  if @doubted.next_from(@latest) is some(cell) {
+    @latest = cell
+    @review(map, cell)
+  } else if @spreading.next_from(@latest) is some(cell) {
+    @latest = cell
+    @spread(map, cell)
+  } else {
+    return false
+  }
+
+  true
+}
+
+// Returns a heading toward a lower neighbor, with as little turning from `facing` as possible.
+pub fn Flood.way_down(self, map: WallMap, cell: Cell, facing: Heading) -> Heading? {
+  for heading in [facing, facing.right, facing.left, facing.back] {
+    if map.possible_exit(cell, heading) is some(next) and @distances[next] < @distances[cell] {
+      return heading
+    }
+  }
+
+  none
+}
+
+// Drains the cell if it has no way down. Its higher neighbors are then in doubt too, and any
+// neighbor that stays wet may be the one to fill it again.
+fn Flood.review(edit self, map: WallMap, cell: Cell) {
+  @doubted.remove(cell)
+  distance = @distances[cell]
+  if distance == 0 or @way_down(map, cell, :north) is not none { return }
+
+  @distances[cell] = dry
+  @spreading.remove(cell)
+  for heading in Heading.all {
+    next = map.possible_exit(cell, heading) else continue
+    if @distances[next] == dry { continue }
+    if @distances[next] > distance { @doubted.add(next) }
+    @spreading.add(next)
+  }
+}
+
+fn Flood.spread(edit self, map: WallMap, cell: Cell) {
+  @spreading.remove(cell)
+  if @distances[cell] >= dry - 1 { panic("a distance is far longer than any route in the maze") }
+
+  further = @distances[cell] + 1
+  for heading in Heading.all {
+    if map.possible_exit(cell, heading) is some(next) and further < @distances[next] {
+      @distances[next] = further
+      @spreading.add(next)
+    }
+  }
+}

@@ -1,0 +1,63 @@
+// Mazes and plain models that the tests share.
+import random
+import ./cell_set { CellSet }
+import ./grid { Cell, Grid, Heading, cell_at, max_cells, max_slots }
+import ./maze { Maze }
+
+pub type Percent = Int where 0 <= it <= 100
+
+// A recipe for a maze. It begins as a tree of passages, in which every cell can be reached, and
+// then has some of its walls knocked out and some of its passages blocked.
+pub data Recipe { grid: Grid, seed: u64, opened: Percent, blocked: Percent, has_two_goals: Bool }
+
+pub fn Recipe.build(self) -> Maze {
+  var rng = random.new(@seed), walls = [true; max_slots]
+  var path = [cell_at(0, 0)].map(cell => cell), seen = Set.of(path)
+  while path.last() is some(cell) {
+    ways = Heading.all.filter_map(heading => @grid.edge(cell, heading))
+    if rng.choice(ways.filter(edge => not seen.has(edge.to))) is some(edge) {
+      walls[edge.slot] = false
+      seen.add(edge.to)
+      path.push(edge.to)
+    } else {
+      _ = path.pop()
+    }
+  }
+
+  // Blocking is kept rare, since each blocked passage cuts the tree in two.
+  for edit is_wall in walls {
+    is_wall = if is_wall { rng.below(100) >= @opened } else { rng.below(1000) < @blocked }
+  }
+
+  var cells = cells_of(@grid), goals = CellSet.new()
+  rng.shuffle(edit cells)
+  for cell in cells.last_items(if @has_two_goals { 2 } else { 1 }) { goals.add(cell) }
+  Maze { grid: @grid, walls, start: cells[0], goals }
+}
+
+pub fn cells_of(grid: Grid) -> List<Cell> {
+  var cells = List<Cell>()
+  for row in 0..Int(grid.height) {
+    for column in 0..Int(grid.width) { cells.push(cell_at(column, row)) }
+  }
+
+  cells
+}
+
+// A breadth-first search from the targets.
+pub fn plain_distances(targets: CellSet, exit: fn(Cell, Heading) -> Cell?) -> Map<Cell, Int> {
+  var distances = Map<Cell, Int>(), queue = Deque<(Cell, Int)>()
+  for cell in 0..max_cells {
+    if targets.has(u8(cell)) { queue.push_back((u8(cell), 0)) }
+  }
+
+  while queue.pop_front() is some((cell, distance)) {
+    if distances.has(cell) { continue }
+    distances[cell] = distance
+    for heading in Heading.all {
+      if exit(cell, heading) is some(next) { queue.push_back((next, distance + 1)) }
+    }
+  }
+
+  distances
+}
