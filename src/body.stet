@@ -1,0 +1,84 @@
+// The robot's body in the real maze. It does what its wheels are told and knows nothing of the
+// plan, so it's a separate check on the controller: it fails on any command that would crash it.
+import ./grid { Cell, Heading }
+import ./maze { Maze }
+import ./units { Acceleration, cell_length, millimetre, quarter_turn }
+import ./wiring { Sighting, Wheels }
+
+const half_cell = cell_length / 2
+
+// In millimetres from the robot's middle. With less, it couldn't see the walls of its own cell.
+pub type SensorRange = Int where it >= half_cell / millimetre
+
+pub table Crash     | message: Str {
+  skidded           | "a wheel changed speed too quickly"
+  swerved           | "it neither drove straight ahead nor turned on the spot"
+  hit_wall          | "it ran into a wall"
+  turned_off_center | "it turned too near a wall"
+}
+
+pub type Body {
+  acceleration: Acceleration,
+  range: SensorRange,
+  pub readonly cell: Cell,
+  pub readonly heading: Heading = :north,
+  pub readonly wheels: Wheels = Wheels {},
+  offset: Int = 0,  // How far it's ahead of the middle of its cell.
+  turned: Int = 0,  // How far the left wheel has rolled in a turn that's not finished.
+}
+
+pub fn Body.new(cell: Cell, acceleration: Acceleration, range: SensorRange) -> Body {
+  Body { acceleration, range, cell }
+}
+
+// Reads the beams to the front, left and right. Each reports the gaps that it passes and the wall
+// that stops it, as far as its range. They're no use in the middle of a turn.
+pub fn Body.sense(self, maze: Maze, report: fn(Sighting)) {
+  if @turned != 0 { return }
+
+  for side in [@heading, @heading.left, @heading.right] {
+    var cell = @cell, distance = if side == @heading { half_cell - @offset } else { half_cell }
+    while distance.ceil_div(millimetre) <= @range {
+      exit = maze.exit(cell, side)
+      report(Sighting { cell, side, is_wall: exit is none })
+      cell = exit else break
+      distance += cell_length
+    }
+  }
+}
+
+// Moves for one tick.
+pub fn Body.roll(edit self, maze: Maze, wheels: Wheels) fails Crash {
+  change = max((wheels.left - @wheels.left).abs(), (wheels.right - @wheels.right).abs())
+  if change > @acceleration { fail :skidded }
+  @wheels = wheels
+
+  if wheels == Wheels {} { return }
+  if wheels.left == -wheels.right {
+    @turn(wheels.left)
+  } else if wheels.left == wheels.right and wheels.left > 0 and @turned == 0 {
+    @advance(maze, wheels.left)
+  } else {
+    fail :swerved
+  }
+}
+
+// There's no margin: passing the middle of a cell with a wall ahead counts as hitting it.
+fn Body.advance(edit self, maze: Maze, distance: Int) fails Crash {
+  @offset += distance
+  while @offset > 0 {
+    next = maze.exit(@cell, @heading) else fail :hit_wall
+    if @offset <= half_cell { break }
+    @cell = next
+    @offset -= cell_length
+  }
+}
+
+fn Body.turn(edit self, clockwise: Int) fails Crash {
+  if @offset != 0 { fail :turned_off_center }
+  @turned += clockwise
+  while @turned.abs() >= quarter_turn {
+    @heading = if @turned > 0 { @heading.right } else { @heading.left }
+    @turned -= @turned.sign() * quarter_turn
+  }
+}
