@@ -1,0 +1,58 @@
+// Turns the planner's headings into wheel speeds. It commits the robot to one cell at a time, often
+// well ahead of its body, and the drive always keeps room to stop in the last of them.
+import ./drive { Drive }
+import ./grid { Cell, Heading }
+import ./units { Acceleration, cell_length, quarter_turn }
+import ./wall_map { WallMap }
+import ./wiring { Wheels }
+
+table Motion    | left: Int | right: Int {
+  straight      | 1         | 1
+  clockwise     | 1         | -1
+  anticlockwise | -1        | 1
+}
+
+// `stop` and `heading` are where the robot will come to rest, if it's told nothing more.
+pub type Pilot {
+  pub readonly stop: Cell,
+  pub readonly heading: Heading = :north,
+  pub readonly drive: Drive,
+  motion: Motion = :straight,
+}
+
+pub fn Pilot.new(start: Cell, acceleration: Acceleration) -> Pilot {
+  Pilot { stop: start, drive: Drive.new(acceleration) }
+}
+
+pub fn Pilot.is_at_rest(self) -> Bool { @drive.is_at_rest() }
+
+// Does what it safely can toward leaving `stop` by this heading, which may be nothing yet. Returns
+// true if it has committed to the next cell.
+pub fn Pilot.steer(edit self, map: WallMap, heading: Heading) -> Bool {
+  // It only moves on through a passage that's known to be open, and only turns at rest.
+  claim if result { map.known_exit(old @stop, heading) == @stop } else { @stop == old @stop }
+  claim if result { heading == old @heading == @heading }
+  claim @heading == old @heading or (old self).is_at_rest()
+
+  if heading != @heading {
+    if @is_at_rest() { @turn_to(heading) }
+    return false
+  }
+
+  if @motion != :straight and not @is_at_rest() { return false }
+  @stop = map.known_exit(@stop, heading) else return false
+  @motion = :straight
+  @drive.allow(cell_length)
+  true
+}
+
+pub fn Pilot.tick(edit self) -> Wheels {
+  @drive.tick()
+  Wheels { left: @motion.left * @drive.speed, right: @motion.right * @drive.speed }
+}
+
+fn Pilot.turn_to(edit self, heading: Heading) {
+  @motion = if heading == @heading.left { :anticlockwise } else { :clockwise }
+  @drive.allow(if heading == @heading.back { 2 * quarter_turn } else { quarter_turn })
+  @heading = heading
+}
