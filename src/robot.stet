@@ -1,0 +1,126 @@
+// The controller. A Robot is all of its memory, and Sightings are all that it learns of the maze.
+import ./cell_set { CellSet }
+import ./flood { Flood }
+import ./grid { Cell, Grid }
+import ./pilot { Pilot }
+import ./units { Acceleration }
+import ./wall_map { WallMap }
+import ./wiring { Sighting, Wheels }
+
+// The size of a Robot, which is the same for every maze. A test measures it.
+pub const memory_bytes = 792
+
+// How many cells the planner may repair in a tick.
+pub type Allowance = Int where it >= 1
+
+pub type Stage = seeking | returning | finished | gave_up
+
+// Only one plan is needed at a time, so they share their memory.
+type Task = seeking(Flood) | returning(Flood) | finished | gave_up
+
+pub type Robot {
+  pub readonly map: WallMap,
+  pub readonly pilot: Pilot,
+  start: Cell,
+  goals: CellSet,
+  allowance: Allowance,
+  task: Task,
+}
+
+// What the robot did in a tick. It's paused if it stood still because its plan wasn't ready.
+pub data Step { wheels: Wheels, repairs: Int, is_paused: Bool }
+
+pub fn Robot.new(
+  grid: Grid,
+  start: Cell,
+  goals: CellSet,
+  acceleration: Acceleration,
+  allowance: Allowance,
+) -> Robot {
+  Robot {
+    map: WallMap.new(grid),
+    pilot: Pilot.new(start, acceleration),
+    start,
+    goals,
+    allowance,
+    task: :seeking(Flood.new(goals)),
+  }
+}
+
+pub fn Robot.stage(self) -> Stage {
+  match @task {
+    :seeking(_) => :seeking
+    :returning(_) => :returning
+    :finished => :finished
+    :gave_up => :gave_up
+  }
+}
+
+pub fn Robot.see(edit self, sighting: Sighting) {
+  claim never allocates
+
+  edge = @map.grid.edge(sighting.cell, sighting.side) else return
+  match edit @task {
+    :seeking(flood) | :returning(flood) => {
+      is_news = @map.record(edge.slot, sighting.is_wall)
+      if is_news and sighting.is_wall { flood.note_wall(sighting.cell, edge.to) }
+    }
+    :finished | :gave_up => {}
+  }
+}
+
+pub fn Robot.tick(edit self) -> Step {
+  claim result.repairs <= @allowance
+  claim never allocates
+
+  if @pilot.is_at_rest() { @start_next_task() }
+
+  var repairs = 0
+  while repairs < @allowance and @repair_one() { repairs += 1 }
+
+  // Without a plan, the pilot is told nothing, and so it brakes for the last cell that it was
+  // given.
+  is_ready = @is_plan_ready()
+  if is_ready { @steer() }
+
+  is_paused = not is_ready and @pilot.is_at_rest()
+  Step { wheels: @pilot.tick(), repairs, is_paused }
+}
+
+// Moves on if the present task is over.
+fn Robot.start_next_task(edit self) {
+  match @task {
+    :seeking(_) if @goals.has(@pilot.stop) => {
+      var home = CellSet.new()
+      home.add(@start)
+      @task = :returning(Flood.new(home))
+    }
+    :seeking(flood) if flood.is_settled() and flood.distance(@start) is none => @task = :gave_up
+    :returning(_) if @pilot.stop == @start => @task = :finished
+    else => {}
+  }
+}
+
+fn Robot.repair_one(edit self) -> Bool {
+  match edit @task {
+    :seeking(flood) | :returning(flood) => flood.repair_one(@map)
+    :finished | :gave_up => false
+  }
+}
+
+fn Robot.is_plan_ready(self) -> Bool {
+  match @task {
+    :seeking(flood) | :returning(flood) => flood.is_settled()
+    :finished | :gave_up => true
+  }
+}
+
+fn Robot.steer(edit self) {
+  match @task {
+    :seeking(flood) | :returning(flood) => {
+      heading = flood.way_down(@map, @pilot.stop, @pilot.heading) else return
+      _ = @pilot.steer(@map, heading)
+    }
+    :finished | :gave_up => {}
+  }
+}
