@@ -3,6 +3,7 @@ import ./cell_set { CellSet }
 import ./flood { Flood }
 import ./grid { Cell, Grid }
 import ./pilot { Pilot }
+import ./route { Leg, Route }
 import ./units { Acceleration }
 import ./wall_map { WallMap }
 import ./wiring { Sighting, Wheels }
@@ -13,10 +14,11 @@ pub const memory_bytes = 792
 // How many cells the planner may repair in a tick.
 pub type Allowance = Int where it >= 1
 
-pub type Stage = seeking | returning | finished | gave_up
+pub type Stage = seeking | returning | racing | finished | gave_up
 
-// Only one plan is needed at a time, so they share their memory.
-type Task = seeking(Flood) | returning(Flood) | finished | gave_up
+// Only one plan is needed at a time, so they share their memory. The Leg is the part of the
+// present straight that the pilot hasn't been given yet.
+type Task = seeking(Flood) | returning(Flood) | racing(Route, Leg) | finished | gave_up
 
 pub type Robot {
   pub readonly map: WallMap,
@@ -51,6 +53,7 @@ pub fn Robot.stage(self) -> Stage {
   match @task {
     :seeking(_) => :seeking
     :returning(_) => :returning
+    :racing(_, _) => :racing
     :finished => :finished
     :gave_up => :gave_up
   }
@@ -65,7 +68,8 @@ pub fn Robot.see(edit self, sighting: Sighting) {
       is_news = @map.record(edge.slot, sighting.is_wall)
       if is_news and sighting.is_wall { flood.note_wall(sighting.cell, edge.to) }
     }
-    :finished | :gave_up => {}
+    // The timed run is planned and driven on the map as it was when exploring ended.
+    :racing(_, _) | :finished | :gave_up => {}
   }
 }
 
@@ -96,7 +100,11 @@ fn Robot.start_next_task(edit self) {
       @task = :returning(Flood.new(home))
     }
     :seeking(flood) if flood.is_settled() and flood.distance(@start) is none => @task = :gave_up
-    :returning(_) if @pilot.stop == @start => @task = :finished
+    :returning(_) if @pilot.stop == @start => {
+      route = Route.new(@goals, @pilot.drive.acceleration)
+      @task = :racing(route, Leg { heading: @pilot.heading, cells: 0 })
+    }
+    :racing(_, _) if @goals.has(@pilot.stop) => @task = :finished
     else => {}
   }
 }
@@ -104,6 +112,7 @@ fn Robot.start_next_task(edit self) {
 fn Robot.repair_one(edit self) -> Bool {
   match edit @task {
     :seeking(flood) | :returning(flood) => flood.repair_one(@map)
+    :racing(route, _) => route.repair_one(@map)
     :finished | :gave_up => false
   }
 }
@@ -111,15 +120,20 @@ fn Robot.repair_one(edit self) -> Bool {
 fn Robot.is_plan_ready(self) -> Bool {
   match @task {
     :seeking(flood) | :returning(flood) => flood.is_settled()
+    :racing(route, _) => route.is_settled()
     :finished | :gave_up => true
   }
 }
 
 fn Robot.steer(edit self) {
-  match @task {
+  match edit @task {
     :seeking(flood) | :returning(flood) => {
       heading = flood.way_down(@map, @pilot.stop, @pilot.heading) else return
       _ = @pilot.steer(@map, heading)
+    }
+    :racing(route, leg) => {
+      if leg.cells == 0 { leg = route.best_leg(@map, @pilot.stop) else return }
+      if @pilot.steer(@map, leg.heading) { leg.cells -= 1 }
     }
     :finished | :gave_up => {}
   }

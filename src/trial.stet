@@ -18,6 +18,8 @@ pub data Lap {
   path: List<Cell>,
   pauses: List<Pause> = [],
   repairs: Int = 0,
+  set_off: Int? = none,  // When it first rolled forward, which starts the timed run's stopwatch.
+  top_speed: Int = 0,
 }
 
 pub data Trial { laps: List<Lap>, robot: Robot }
@@ -55,6 +57,9 @@ fn Lap.record(edit self, step: Step, cell: Cell) {
     pause.repairs += step.repairs
   }
 
+  speed = (step.wheels.left + step.wheels.right) / 2
+  if speed > 0 and @set_off is none { @set_off = @end }
+  @top_speed = max(@top_speed, speed)
   @repairs += step.repairs
   @end += 1
 }
