@@ -19,7 +19,30 @@ pub type Flood {
   latest: Cell = 0,    // The cell that was repaired last.
 }
 
+// The flood covers the targets, and no dry cell has a wet neighbor that has finished spreading.
+pub spec fn Flood.is_sound(self, map: WallMap, targets: CellSet) -> Bool {
+  @covers(targets) and @has_no_gaps(map)
+}
+
+spec fn Flood.covers(self, targets: CellSet) -> Bool {
+  every cell: Cell {
+    if targets.has(cell) { @distances[cell] == 0 }
+  }
+}
+
+spec fn Flood.has_no_gaps(self, map: WallMap) -> Bool {
+  every cell: Cell {
+    every heading: Heading {
+      if @distances[cell] == dry and map.possible_exit(cell, heading) is some(next) {
+        @distances[next] == dry or @spreading.has(next)
+      }
+    }
+  }
+}
+
 pub fn Flood.new(targets: CellSet) -> Flood {
+  claim every map: WallMap { result.is_sound(map, targets) }
+
   var distances = [dry; max_cells]
   for cell in 0..max_cells {
     if targets.has(u8(cell)) { distances[cell] = 0 }
@@ -38,12 +61,18 @@ pub fn Flood.distance(self, cell: Cell) -> u16? {
 
 // Call this when a wall is found between two cells. Only the higher can have been relying on it.
 pub fn Flood.note_wall(edit self, one: Cell, other: Cell) {
+  claim @distances == old @distances and @spreading == old @spreading
+
   if @distances[other] < @distances[one] < dry { @doubted.add(one) }
   if @distances[one] < @distances[other] < dry { @doubted.add(other) }
 }
 
 // Repairs one cell, by looking at its four neighbors. Returns false if there was nothing to do.
 pub fn Flood.repair_one(edit self, map: WallMap) -> Bool {
+  claim every targets: CellSet {
+    if (old self).is_sound(map, targets) { @is_sound(map, targets) }
+  }
+
   if @doubted.next_from(@latest) is some(cell) {
     @latest = cell
     @review(map, cell)
@@ -68,9 +97,35 @@ pub fn Flood.way_down(self, map: WallMap, cell: Cell, facing: Heading) -> Headin
   none
 }
 
+// A cell that's still dry when the flood has settled has no way to a target.
+pub proof fn dry_is_cut_off(flood: Flood, map: WallMap, targets: CellSet, cell: Cell) {
+  require flood.is_sound(map, targets), flood.is_settled(), flood.distance(cell) is none
+  claim map.cuts_off(cell, targets)
+
+  prove every steps: List<Heading> {
+    if map.possible_end(cell, steps) is some(end) { flood.distances[end] == dry }
+  } by {
+    stays_dry(flood, map, cell, steps)
+  }
+}
+
+proof fn stays_dry(flood: Flood, map: WallMap, cell: Cell, steps: [Heading]) {
+  require flood.has_no_gaps(map), flood.is_settled(), flood.distances[cell] == dry
+  claim if map.possible_end(cell, steps) is some(end) { flood.distances[end] == dry }
+
+  if steps.first() is some(heading) and map.possible_exit(cell, heading) is some(next) {
+    stays_dry(flood, map, next, steps[1..])
+  }
+}
+
 // Drains the cell if it has no way down. Its higher neighbors are then in doubt too, and any
 // neighbor that stays wet may be the one to fill it again.
 fn Flood.review(edit self, map: WallMap, cell: Cell) {
+  claim if (old self).has_no_gaps(map) { @has_no_gaps(map) }
+  claim every other: Cell {
+    if old @distances[other] == 0 { @distances[other] == 0 }
+  }
+
   @doubted.remove(cell)
   distance = @distances[cell]
   if distance == 0 or @way_down(map, cell, :north) is not none { return }
@@ -86,6 +141,19 @@ fn Flood.review(edit self, map: WallMap, cell: Cell) {
 }
 
 fn Flood.spread(edit self, map: WallMap, cell: Cell) {
+  claim if (old self).has_no_gaps(map) { @has_no_gaps(map) }
+  claim every other: Cell {
+    if old @distances[other] == 0 { @distances[other] == 0 }
+  }
+
+  prove every other: Cell {
+    every heading: Heading {
+      if map.possible_exit(other, heading) == cell {
+        map.possible_exit(cell, heading.back) == other
+      }
+    }
+  }
+
   @spreading.remove(cell)
   if @distances[cell] >= dry - 1 { panic("a distance is far longer than any route in the maze") }
 

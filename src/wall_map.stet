@@ -1,4 +1,5 @@
 // What the robot knows of the walls, at two bits each.
+import ./cell_set { CellSet }
 import ./grid { Cell, Grid, Heading, Slot, max_slots }
 
 pub type Wall = unknown | open | closed
@@ -50,6 +51,19 @@ pub fn WallMap.possible_exit(self, cell: Cell, heading: Heading) -> Cell? {
 pub fn WallMap.known_exit(self, cell: Cell, heading: Heading) -> Cell? {
   edge = try @grid.edge(cell, heading)
   if @at(edge.slot) is :open { edge.to } else { none }
+}
+
+// Where some steps end, unless one of them meets a known wall.
+pub spec fn WallMap.possible_end(self, from: Cell, steps: [Heading]) -> Cell? {
+  heading = steps.first() else return from
+  @possible_end(try @possible_exit(from, heading), steps[1..])
+}
+
+// Whether the known walls alone cut a cell off from every target.
+pub spec fn WallMap.cuts_off(self, from: Cell, targets: CellSet) -> Bool {
+  every steps: List<Heading> {
+    not (@possible_end(from, steps) is some(end) and targets.has(end))
+  }
 }
 
 fn shift_of(slot: Slot) -> Int { 2 * (slot % slots_per_byte) }
