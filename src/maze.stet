@@ -17,6 +17,18 @@ pub fn Maze.exit(self, cell: Cell, heading: Heading) -> Cell? {
   if @walls[edge.slot] { none } else { edge.to }
 }
 
+// Where some steps end, unless one of them meets a wall.
+pub spec fn Maze.end_of(self, from: Cell, steps: [Heading]) -> Cell? {
+  heading = steps.first() else return from
+  @end_of(try @exit(from, heading), steps[1..])
+}
+
+pub spec fn Maze.has_no_solution(self) -> Bool {
+  every steps: List<Heading> {
+    not (@end_of(@start, steps) is some(end) and @goals.has(end))
+  }
+}
+
 pub table Problem | message: Str {
   bad_width       | "expected a top wall such as o---o---o, of 1 to 16 cells"
   bad_height      | "expected 1 to 16 rows of cells, each with a line of posts above and below"

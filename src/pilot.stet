@@ -34,6 +34,10 @@ pub fn Pilot.steer(edit self, map: WallMap, heading: Heading) -> Bool {
   claim if result { heading == old @heading == @heading }
   claim @heading == old @heading or (old self).is_at_rest()
 
+  // The drive gets room for that cell or that turn, and at no other time.
+  claim if result { @drive.room == old @drive.room + cell_length }
+  claim result or @heading != old @heading or self == old self
+
   if heading != @heading {
     if @is_at_rest() { @turn_to(heading) }
     return false

@@ -1,11 +1,11 @@
 // The controller. A Robot is all of its memory, and Sightings are all that it learns of the maze.
 import ./cell_set { CellSet }
-import ./flood { Flood }
-import ./grid { Cell, Grid }
+import ./flood { Flood, dry_is_cut_off }
+import ./grid { Cell, Grid, Slot }
 import ./pilot { Pilot }
 import ./route { Leg, Route }
 import ./units { Acceleration }
-import ./wall_map { WallMap }
+import ./wall_map { Wall, WallMap }
 import ./wiring { Sighting, Wheels }
 
 // The size of a Robot, which is the same for every maze. A test measures it.
@@ -23,11 +23,17 @@ type Task = seeking(Flood) | returning(Flood) | racing(Route, Leg) | finished | 
 pub type Robot {
   pub readonly map: WallMap,
   pub readonly pilot: Pilot,
-  start: Cell,
-  goals: CellSet,
+  pub readonly start: Cell,
+  pub readonly goals: CellSet,
   allowance: Allowance,
   task: Task,
 }
+  claim if @task is :seeking(flood) { flood.is_sound(@map, @goals) }
+
+  // It only gives up if the walls on its map leave no way to a goal.
+  claim if @task is :gave_up { @map.cuts_off(@start, @goals) }
+
+  claim every method { @start == old @start and @goals == old @goals }
 
 // What the robot did in a tick. It's paused if it stood still because its plan wasn't ready.
 pub data Step { wheels: Wheels, repairs: Int, is_paused: Bool }
@@ -60,6 +66,15 @@ pub fn Robot.stage(self) -> Stage {
 }
 
 pub fn Robot.see(edit self, sighting: Sighting) {
+  // The map learns what was sighted and nothing else.
+  claim @map.grid == old @map.grid
+  claim every slot: Slot {
+    @map.at(slot) == (old @map).at(slot)
+      or (@map.grid.edge(sighting.cell, sighting.side)?.slot == slot
+        and @map.at(slot) == if sighting.is_wall { Wall.closed } else { Wall.open })
+  }
+
+  claim @pilot == old @pilot
   claim never allocates
 
   edge = @map.grid.edge(sighting.cell, sighting.side) else return
@@ -74,7 +89,16 @@ pub fn Robot.see(edit self, sighting: Sighting) {
 }
 
 pub fn Robot.tick(edit self) -> Step {
-  claim result.repairs <= @allowance
+  // In any stage, it commits only to the next cell ahead, through a passage known to be open.
+  claim @pilot.stop == old @pilot.stop
+    or @map.known_exit(old @pilot.stop, old @pilot.heading) == @pilot.stop
+
+  claim @map == old @map
+
+  // The wheels turn at the drive's speed, which always leaves room to brake.
+  claim result.wheels.left.abs() == result.wheels.right.abs() == @pilot.drive.speed
+
+  claim Robot.repair_one.calls.size <= old @allowance
   claim never allocates
 
   if @pilot.is_at_rest() { @start_next_task() }
@@ -99,7 +123,10 @@ fn Robot.start_next_task(edit self) {
       home.add(@start)
       @task = :returning(Flood.new(home))
     }
-    :seeking(flood) if flood.is_settled() and flood.distance(@start) is none => @task = :gave_up
+    :seeking(flood) if flood.is_settled() and flood.distance(@start) is none => {
+      proof dry_is_cut_off(flood, @map, @goals, @start)
+      @task = :gave_up
+    }
     :returning(_) if @pilot.stop == @start => {
       route = Route.new(@goals, @pilot.drive.acceleration)
       @task = :racing(route, Leg { heading: @pilot.heading, cells: 0 })

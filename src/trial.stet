@@ -1,9 +1,10 @@
 // Runs the body and the controller on one clock, and keeps a record of what an onlooker would see.
 import ./body { Body, SensorRange }
-import ./grid { Cell }
+import ./grid { Cell, Heading, Slot }
 import ./maze { Maze }
 import ./robot { Allowance, Robot, Stage, Step }
 import ./units { Acceleration }
+import ./wall_map { WallMap }
 
 pub data Settings { acceleration: Acceleration, range: SensorRange, allowance: Allowance }
 
@@ -25,16 +26,41 @@ pub data Lap {
 pub data Trial { laps: List<Lap>, robot: Robot }
 
 pub fn run(maze: Maze, settings: Settings) -> Trial {
+  // The robot's map is never wrong.
+  claim is_true_map(result.robot.map, maze)
+
+  // It calls the goal unreachable only when that's true.
+  claim if result.robot.stage() is :gave_up { maze.has_no_solution() }
+
   var robot =
     Robot.new(maze.grid, maze.start, maze.goals, settings.acceleration, settings.allowance)
   var body = Body.new(maze.start, settings.acceleration, settings.range)
   var laps = List<Lap>(), now = 0
 
   loop {
-    body.sense(maze, sighting => robot.see(sighting))
+    invariant is_true_map(robot.map, maze)
+    invariant robot.start == maze.start and robot.goals == maze.goals
+
+    body.sense(maze, sighting => {
+      invariant is_true_map(robot.map, maze)
+      invariant robot.start == maze.start and robot.goals == maze.goals
+
+      robot.see(sighting)
+    })
+
     step = robot.tick()
     stage = robot.stage()
-    if stage is :finished | :gave_up { return Trial { laps, robot } }
+    if stage is :finished | :gave_up {
+      prove every steps: List<Heading> {
+        if maze.end_of(maze.start, steps) is some(end) {
+          robot.map.possible_end(maze.start, steps) == end
+        }
+      } by {
+        real_steps_are_possible(robot.map, maze, maze.start, steps)
+      }
+
+      return Trial { laps, robot }
+    }
 
     if laps.last()?.stage != stage {
       laps.push(Lap { stage, start: now, end: now, path: [body.cell] })
@@ -62,4 +88,20 @@ fn Lap.record(edit self, step: Step, cell: Cell) {
   @top_speed = max(@top_speed, speed)
   @repairs += step.repairs
   @end += 1
+}
+
+// Everything that the map knows is so in the maze.
+pub spec fn is_true_map(map: WallMap, maze: Maze) -> Bool {
+  map.grid == maze.grid and every slot: Slot {
+    map.at(slot) is :unknown or (map.at(slot) is :closed) == maze.walls[slot]
+  }
+}
+
+proof fn real_steps_are_possible(map: WallMap, maze: Maze, from: Cell, steps: [Heading]) {
+  require is_true_map(map, maze)
+  claim if maze.end_of(from, steps) is some(end) { map.possible_end(from, steps) == end }
+
+  if steps.first() is some(heading) and maze.exit(from, heading) is some(next) {
+    real_steps_are_possible(map, maze, next, steps[1..])
+  }
 }
