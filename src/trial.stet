@@ -97,6 +97,12 @@ pub spec fn is_true_map(map: WallMap, maze: Maze) -> Bool {
   }
 }
 
+// A passage that the robot knows to be open has no wall in the real maze.
+pub proof fn known_exits_are_real(map: WallMap, maze: Maze, cell: Cell, heading: Heading) {
+  require is_true_map(map, maze)
+  claim if map.known_exit(cell, heading) is some(next) { maze.exit(cell, heading) == next }
+}
+
 proof fn real_steps_are_possible(map: WallMap, maze: Maze, from: Cell, steps: [Heading]) {
   require is_true_map(map, maze)
   claim if maze.end_of(from, steps) is some(end) { map.possible_end(from, steps) == end }

@@ -102,8 +102,10 @@ fn expect_best_known_run(maze: Maze, settings: Settings) {
   trial = run(maze, settings)
   best = plain_best_time(maze, trial.robot.map, settings.acceleration)
   expect (best is none) == (trial.robot.stage() is :gave_up)
-  [_, _, race] = trial.laps else return
+  if best is none or maze.goals.has(maze.start) { return }
 
+  expect trial.laps.map(lap => lap.stage) == [:seeking, :returning, :racing]
+  race = trial.laps[2]
   expect race.set_off.map(start => race.end - start) == best
   expect race.path[0] == maze.start and maze.goals.has(race.path[race.path.size - 1])
   for i in 1..race.path.size {
