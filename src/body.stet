@@ -2,13 +2,13 @@
 // plan, so it's a separate check on the controller: it fails on any command that would crash it.
 import ./grid { Cell, Heading }
 import ./maze { Maze }
-import ./units { Acceleration, cell_length, millimetre, quarter_turn }
+import ./units { Acceleration, cell_length, millimeter, quarter_turn }
 import ./wiring { Sighting, Wheels }
 
 const half_cell = cell_length / 2
 
-// In millimetres from the robot's middle. With less, it couldn't see the walls of its own cell.
-pub type SensorRange = Int where it >= half_cell / millimetre
+// In millimeters from the robot's middle. With less, it couldn't see the walls of its own cell.
+pub type SensorRange = Int where it >= half_cell / millimeter
 
 pub table Crash     | message: Str {
   skidded           | "a wheel changed speed too quickly"
@@ -38,7 +38,7 @@ pub fn Body.sense(self, maze: Maze, report: fn(Sighting)) {
 
   for side in [@heading, @heading.left, @heading.right] {
     var cell = @cell, distance = if side == @heading { half_cell - @offset } else { half_cell }
-    while distance.ceil_div(millimetre) <= @range {
+    while distance.ceil_div(millimeter) <= @range {
       exit = maze.exit(cell, side)
       report(Sighting { cell, side, is_wall: exit is none })
       cell = exit else break

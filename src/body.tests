@@ -50,7 +50,7 @@ test "a cell's side walls are seen on entering it, and its far wall once that's 
   body.move(maze, half_cell + 1, 1, 1)
   cell = cell_at(0, 1)
   expect body.sightings(maze) == [(cell, :west, true), (cell, :east, true)]
-  body.move(maze, 80 * millimetre - 2, 1, 1)
+  body.move(maze, 80 * millimeter - 2, 1, 1)
   expect body.sightings(maze).size == 2
   body.move(maze, 1, 1, 1)
   expect body.sightings(maze).has((cell, :north, false))

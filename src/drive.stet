@@ -30,9 +30,10 @@ pub fn Drive.tick(edit self) {
   claim old @speed - @acceleration <= @speed <= old @speed + @acceleration
   claim @room == old @room - @speed
 
-  // A binary search, in which `safe` always leaves room to brake.
+  // A binary search for the highest speed that's safe.
   var safe = max(Int(@speed) - @acceleration, 0), limit = Int(@speed) + @acceleration
   while safe < limit {
+    // Full braking is safe to begin with, and `safe` only rises to a speed that's been checked.
     invariant braking_distance(safe, @acceleration) <= @room
 
     speed = (safe + limit + 1) / 2

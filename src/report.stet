@@ -5,7 +5,7 @@ import ./picture { cell_name, draw }
 import ./robot { memory_bytes }
 import ./route { Leg }
 import ./trial { Lap, Settings, Trial }
-import ./units { millimetre, ticks_per_second }
+import ./units { millimeter, ticks_per_second }
 
 const legs_per_line = 16
 
@@ -109,7 +109,7 @@ fn race_result(maze: Maze, race: Lap) -> Text {
   set_off = race.set_off else panic("the start is never a goal")
   cells = (race.path.size - 1).with_noun("cell", "cells")
   turns = (legs_of(maze.grid, race.path).size - 1).with_noun("turn", "turns")
-  top_speed = hundredths(race.top_speed * ticks_per_second / (10 * millimetre))
+  top_speed = hundredths(race.top_speed * ticks_per_second / (10 * millimeter))
   "Timed run: {seconds(race.end - set_off)} for {cells} and {turns}, at up to {top_speed} m/s.\n"
 }
 

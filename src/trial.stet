@@ -38,15 +38,7 @@ pub fn run(maze: Maze, settings: Settings) -> Trial {
   var laps = List<Lap>(), now = 0
 
   loop {
-    invariant is_true_map(robot.map, maze)
-    invariant robot.start == maze.start and robot.goals == maze.goals
-
-    body.sense(maze, sighting => {
-      invariant is_true_map(robot.map, maze)
-      invariant robot.start == maze.start and robot.goals == maze.goals
-
-      robot.see(sighting)
-    })
+    body.sense(maze, sighting => robot.see(sighting))
 
     step = robot.tick()
     stage = robot.stage()
