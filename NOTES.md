@@ -14,3 +14,14 @@
 5. The timed run takes the quickest route that it knows.
 6. It never repairs more cells in a tick than it's allowed.
 7. All that it remembers fits in under a kilobyte, with two bits for each wall.
+
+## Other rules
+- The robot starts in the middle of its cell, facing north. Its sensors and odometry are exact, and only acceleration limits its speed.
+- It drives straight and stops to turn on the spot, with wheels 72 mm apart. It takes no curves or diagonals.
+- The sensors see along the rows and columns until a wall stops them, and see nothing in the middle of a turn.
+- While exploring, it treats an unseen wall as a gap and heads for the fewest cells. In a tie it prefers straight on, then right, then left.
+- A plan is ready when no cell is waiting for repair. Until then the robot finishes what it has committed to, and waits. A pause is time spent standing still for that reason.
+- The allowance pays for repairs, both in exploring and in planning the race. Recording a sighting, reading the next move from a finished plan and clearing the table for a new plan are free.
+- It reaches the goal by stopping in the middle of any G cell.
+- The stopwatch runs from its first forward movement to that stop, so planning and lining up aren't timed. It records no new walls after exploring ends.
+- The memory figure is all that the controller keeps from tick to tick. It leaves out the call stack, the simulated body and the report.
