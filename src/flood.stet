@@ -15,11 +15,12 @@ const dry: u16 = 0xffff
 pub type Flood {
   distances: [u16; max_cells],
   doubted: CellSet,    // These may have lost their way down.
-  spreading: CellSet,  // These may be able to lower a neighbor.
+  spreading: CellSet,  // These may be too far above or below a neighbor.
   latest: Cell = 0,    // The cell that was repaired last.
 }
 
-// The flood covers the targets, and no dry cell has a wet neighbor that has finished spreading.
+// The flood covers the targets, and wherever a dry cell has a wet neighbor, one of them is
+// spreading.
 pub spec fn Flood.is_sound(self, map: WallMap, targets: CellSet) -> Bool {
   @covers(targets) and @has_no_gaps(map)
 }
@@ -34,7 +35,7 @@ spec fn Flood.has_no_gaps(self, map: WallMap) -> Bool {
   every cell: Cell {
     every heading: Heading {
       if @distances[cell] == dry and map.possible_exit(cell, heading) is some(next) {
-        @distances[next] == dry or @spreading.has(next)
+        @distances[next] == dry or @spreading.has(next) or @spreading.has(cell)
       }
     }
   }
@@ -71,6 +72,11 @@ pub fn Flood.note_wall(edit self, one: Cell, other: Cell) {
 pub fn Flood.repair_one(edit self, map: WallMap) -> Bool {
   claim every targets: CellSet {
     if (old self).is_sound(map, targets) { @is_sound(map, targets) }
+  }
+
+  // One distance changes at most.
+  claim every cell: Cell {
+    @distances[cell] == old @distances[cell] or (result and cell == @latest)
   }
 
   if @doubted.next_from(@latest) is some(cell) {
@@ -121,6 +127,7 @@ proof fn stays_dry(flood: Flood, map: WallMap, cell: Cell, steps: [Heading]) {
 // Drains the cell if it has no way down. Its higher neighbors are then in doubt too, and any
 // neighbor that stays wet may be the one to fill it again.
 fn Flood.review(edit self, map: WallMap, cell: Cell) {
+  claim every other: Cell { other == cell or @distances[other] == old @distances[other] }
   claim if (old self).has_no_gaps(map) { @has_no_gaps(map) }
   claim every other: Cell {
     if old @distances[other] == 0 { @distances[other] == 0 }
@@ -140,7 +147,10 @@ fn Flood.review(edit self, map: WallMap, cell: Cell) {
   }
 }
 
+// Lowers the cell to one more than its lowest neighbor. Any neighbor that it could lower in turn
+// has to wait for a repair of its own, since the allowance counts cells.
 fn Flood.spread(edit self, map: WallMap, cell: Cell) {
+  claim every other: Cell { other == cell or @distances[other] == old @distances[other] }
   claim if (old self).has_no_gaps(map) { @has_no_gaps(map) }
   claim every other: Cell {
     if old @distances[other] == 0 { @distances[other] == 0 }
@@ -155,13 +165,19 @@ fn Flood.spread(edit self, map: WallMap, cell: Cell) {
   }
 
   @spreading.remove(cell)
-  if @distances[cell] >= dry - 1 { panic("a distance is far longer than any route in the maze") }
-
-  further = @distances[cell] + 1
   for heading in Heading.all {
-    if map.possible_exit(cell, heading) is some(next) and further < @distances[next] {
-      @distances[next] = further
-      @spreading.add(next)
-    }
+    next = map.possible_exit(cell, heading) else continue
+    if @distances[next] == dry - 1 { panic("a distance is far longer than any route in the maze") }
+    if @is_too_high(cell, next) { @distances[cell] = @distances[next] + 1 }
   }
+
+  if @distances[cell] == dry - 1 { panic("a distance is far longer than any route in the maze") }
+  for heading in Heading.all {
+    next = map.possible_exit(cell, heading) else continue
+    if @is_too_high(next, cell) { @spreading.add(next) }
+  }
+}
+
+fn Flood.is_too_high(self, cell: Cell, neighbor: Cell) -> Bool {
+  @distances[cell] > Int(@distances[neighbor]) + 1
 }

@@ -68,3 +68,15 @@ test "the way down is straight on if it can be" {
     == [:west, :south, :south, :west]
   expect flood.way_down(map, cell_at(0, 0), :north) is none
 }
+
+test "a repair changes one distance at most, even in an open room" {
+  var targets = CellSet.new()
+  targets.add(cell_at(2, 2))
+  map = WallMap.new(Grid { width: 5, height: 5 })
+  var flood = Flood.new(targets)
+  while not flood.is_settled() {
+    before = flood.distances
+    expect flood.repair_one(map)
+    expect cells_of(map.grid).count(cell => flood.distances[cell] != before[cell]) <= 1
+  }
+}
