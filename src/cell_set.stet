@@ -11,6 +11,14 @@ pub fn CellSet.new() -> CellSet {
   CellSet { words: [0; word_count] }
 }
 
+pub fn CellSet.of(cell: Cell) -> CellSet {
+  claim every other: Cell { result.has(other) == (other == cell) }
+
+  var cells = CellSet.new()
+  cells.add(cell)
+  cells
+}
+
 pub fn CellSet.has(self, cell: Cell) -> Bool { (@words[cell / 64] >> (cell % 64)) & 1 == 1 }
 
 pub fn CellSet.add(edit self, cell: Cell) {

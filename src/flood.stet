@@ -6,14 +6,15 @@
 // steps a pass, and a sealed one never stops. So this repair has two stages. It first drains every
 // cell that has lost its way down, and then floods the dry cells again from their shore.
 import ./cell_set { CellSet }
-import ./grid { Cell, Heading, max_cells }
+import ./cell_table { CellTable, blank_table, changed_cells, one_change, unreached }
+import ./grid { Cell, Heading }
 import ./wall_map { WallMap }
 
 // The distance of a cell that the flood hasn't reached.
-const dry: u16 = 0xffff
+const dry = unreached
 
 pub type Flood {
-  distances: [u16; max_cells],
+  pub readonly distances: CellTable,
   doubted: CellSet,    // These may have lost their way down.
   spreading: CellSet,  // These may be too far above or below a neighbor.
   latest: Cell = 0,    // The cell that was repaired last.
@@ -44,12 +45,7 @@ spec fn Flood.has_no_gaps(self, map: WallMap) -> Bool {
 pub fn Flood.new(targets: CellSet) -> Flood {
   claim every map: WallMap { result.is_sound(map, targets) }
 
-  var distances = [dry; max_cells]
-  for cell in 0..max_cells {
-    if targets.has(u8(cell)) { distances[cell] = 0 }
-  }
-
-  Flood { distances, doubted: CellSet.new(), spreading: targets }
+  Flood { distances: blank_table(targets), doubted: CellSet.new(), spreading: targets }
 }
 
 // Until the flood has settled, its distances may be wrong.
@@ -74,17 +70,16 @@ pub fn Flood.repair_one(edit self, map: WallMap) -> Bool {
     if (old self).is_sound(map, targets) { @is_sound(map, targets) }
   }
 
-  // One distance changes at most.
-  claim every cell: Cell {
-    @distances[cell] == old @distances[cell] or (result and cell == @latest)
-  }
+  claim changed_cells(old @distances, @distances) <= Int(result)
 
   if @doubted.next_from(@latest) is some(cell) {
     @latest = cell
     @review(map, cell)
+    proof one_change(old @distances, @distances, cell)
   } else if @spreading.next_from(@latest) is some(cell) {
     @latest = cell
     @spread(map, cell)
+    proof one_change(old @distances, @distances, cell)
   } else {
     return false
   }

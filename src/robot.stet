@@ -1,5 +1,6 @@
 // The controller. A Robot is all of its memory, and Sightings are all that it learns of the maze.
 import ./cell_set { CellSet }
+import ./cell_table { CellTable, blank_table, changed_cells, changes_add_up }
 import ./flood { Flood, dry_is_cut_off }
 import ./grid { Cell, Grid, Slot }
 import ./pilot { Pilot }
@@ -25,7 +26,7 @@ pub type Robot {
   pub readonly pilot: Pilot,
   pub readonly start: Cell,
   pub readonly goals: CellSet,
-  allowance: Allowance,
+  pub readonly allowance: Allowance,
   task: Task,
 }
   claim if @task is :seeking(flood) { flood.is_sound(@map, @goals) }
@@ -33,7 +34,9 @@ pub type Robot {
   // It only gives up if the walls on its map leave no way to a goal.
   claim if @task is :gave_up { @map.cuts_off(@start, @goals) }
 
-  claim every method { @start == old @start and @goals == old @goals }
+  claim every method {
+    @start == old @start and @goals == old @goals and @allowance == old @allowance
+  }
 
 // What the robot did in a tick. It's paused if it stood still because its plan wasn't ready.
 pub data Step { wheels: Wheels, repairs: Int, is_paused: Bool }
@@ -65,6 +68,20 @@ pub fn Robot.stage(self) -> Stage {
   }
 }
 
+// The planner's number for each cell. There's no plan once the trial is over.
+pub spec fn Robot.plan(self) -> CellTable {
+  match @task {
+    :seeking(flood) | :returning(flood) => flood.distances
+    :racing(route, _) => route.ticks
+    :finished | :gave_up => @blank_plan()
+  }
+}
+
+// The plan as it was when this stage began.
+pub spec fn Robot.blank_plan(self) -> CellTable {
+  blank_table(if @task is :returning(_) { CellSet.of(@start) } else { @goals })
+}
+
 pub fn Robot.see(edit self, sighting: Sighting) {
   // The map learns what was sighted and nothing else.
   claim @map.grid == old @map.grid
@@ -74,7 +91,7 @@ pub fn Robot.see(edit self, sighting: Sighting) {
         and @map.at(slot) == if sighting.is_wall { Wall.closed } else { Wall.open })
   }
 
-  claim @pilot == old @pilot
+  claim @pilot == old @pilot and @stage() == (old self).stage() and @plan() == (old self).plan()
   claim never allocates
 
   edge = @map.grid.edge(sighting.cell, sighting.side) else return
@@ -98,13 +115,19 @@ pub fn Robot.tick(edit self) -> Step {
   // The wheels turn at the drive's speed, which always leaves room to brake.
   claim result.wheels.left.abs() == result.wheels.right.abs() == @pilot.drive.speed
 
+  // No more cells of the plan change than it says it repaired, which is no more than it's allowed.
+  claim changed_cells(
+    if @stage() == (old self).stage() { (old self).plan() } else { @blank_plan() },
+    @plan(),
+  )
+    <= result.repairs
+    <= @allowance
   claim Robot.repair_one.calls.size <= old @allowance
   claim never allocates
 
   if @pilot.is_at_rest() { @start_next_task() }
 
-  var repairs = 0
-  while repairs < @allowance and @repair_one() { repairs += 1 }
+  repairs = @think()
 
   // Without a plan, the pilot is told nothing, and so it brakes for the last cell that it was
   // given.
@@ -117,12 +140,10 @@ pub fn Robot.tick(edit self) -> Step {
 
 // Moves on if the present task is over.
 fn Robot.start_next_task(edit self) {
+  claim self == old self or (@stage() != (old self).stage() and @plan() == @blank_plan())
+
   match @task {
-    :seeking(_) if @goals.has(@pilot.stop) => {
-      var home = CellSet.new()
-      home.add(@start)
-      @task = :returning(Flood.new(home))
-    }
+    :seeking(_) if @goals.has(@pilot.stop) => @task = :returning(Flood.new(CellSet.of(@start)))
     :seeking(flood) if flood.is_settled() and flood.distance(@start) is none => {
       proof dry_is_cut_off(flood, @map, @goals, @start)
       @task = :gave_up
@@ -136,7 +157,28 @@ fn Robot.start_next_task(edit self) {
   }
 }
 
+// Spends the allowance, and returns how many repairs it made.
+fn Robot.think(edit self) -> Int {
+  claim @stage() == (old self).stage()
+  claim changed_cells((old self).plan(), @plan()) <= result <= @allowance
+
+  var repairs = 0
+  while repairs < @allowance {
+    invariant changed_cells((old self).plan(), @plan()) <= repairs
+
+    spec before = @plan()
+    is_repaired = @repair_one()
+    proof changes_add_up((old self).plan(), before, @plan())
+    if not is_repaired { break }
+    repairs += 1
+  }
+
+  repairs
+}
+
 fn Robot.repair_one(edit self) -> Bool {
+  claim changed_cells((old self).plan(), @plan()) <= Int(result)
+
   match edit @task {
     :seeking(flood) | :returning(flood) => flood.repair_one(@map)
     :racing(route, _) => route.repair_one(@map)
@@ -153,6 +195,8 @@ fn Robot.is_plan_ready(self) -> Bool {
 }
 
 fn Robot.steer(edit self) {
+  claim @stage() == (old self).stage() and @plan() == (old self).plan()
+
   match edit @task {
     :seeking(flood) | :returning(flood) => {
       heading = flood.way_down(@map, @pilot.stop, @pilot.heading) else return

@@ -3,12 +3,11 @@
 // The robot stops to turn, so a route is a series of legs, each a quarter turn and then a straight
 // from rest to rest. A leg's time depends only on its length, so one number a cell is enough.
 import ./cell_set { CellSet }
+import ./cell_table { CellTable, blank_table, changed_cells, unreached }
 import ./drive { ticks_to_roll }
-import ./grid { Cell, Heading, max_cells }
+import ./grid { Cell, Heading }
 import ./units { Acceleration, cell_length, quarter_turn }
 import ./wall_map { WallMap }
-
-const no_route: u16 = 0xffff
 
 pub data Leg { heading: Heading, cells: u8 }
 
@@ -20,19 +19,14 @@ fn Sweep.new(at: Cell, heading: Heading) -> Sweep { Sweep { at, heading, cells: 
 
 pub type Route {
   acceleration: Acceleration,
-  ticks: [u16; max_cells],  // The best time found so far, from rest in each cell to a goal.
-  improved: CellSet,        // These have to be swept.
-  latest: Cell = 0,         // The cell that's being swept, or was last.
+  pub readonly ticks: CellTable,  // The best time found so far, from rest in each cell to a goal.
+  improved: CellSet,              // These have to be swept.
+  latest: Cell = 0,               // The cell that's being swept, or was last.
   sweep: Sweep? = none,
 }
 
 pub fn Route.new(goals: CellSet, acceleration: Acceleration) -> Route {
-  var ticks = [no_route; max_cells]
-  for cell in 0..max_cells {
-    if goals.has(u8(cell)) { ticks[cell] = 0 }
-  }
-
-  Route { acceleration, ticks, improved: goals }
+  Route { acceleration, ticks: blank_table(goals), improved: goals }
 }
 
 pub fn Route.is_settled(self) -> Bool { @sweep is none and @improved.is_empty() }
@@ -40,6 +34,8 @@ pub fn Route.is_settled(self) -> Bool { @sweep is none and @improved.is_empty() 
 // Tries to improve one cell's time. Returns false if there was nothing to do. The map has to stay
 // the same from one call to the next.
 pub fn Route.repair_one(edit self, map: WallMap) -> Bool {
+  claim changed_cells(old @ticks, @ticks) <= Int(result)
+
   if @sweep is none {
     @latest = @improved.next_from(@latest) else return false
     @improved.remove(@latest)

@@ -48,5 +48,5 @@ test "a passage that hasn't been seen isn't used" {
 
 test "the slowest possible route's time fits in the table" {
   route = Route.new(CellSet.new(), 50)
-  for cells in 1..16 { expect route.leg_ticks(u8(cells)) * 255 / cells < no_route }
+  for cells in 1..16 { expect route.leg_ticks(u8(cells)) * 255 / cells < unreached }
 }

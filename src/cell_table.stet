@@ -1,0 +1,37 @@
+// A number for each cell, which is how both planners keep their plan. A target has 0.
+import ./cell_set { CellSet }
+import ./grid { Cell, max_cells }
+
+pub type CellTable = [u16; max_cells]
+
+// The number of a cell that the plan hasn't reached.
+pub const unreached: u16 = 0xffff
+
+// The table that every plan starts from.
+pub fn blank_table(targets: CellSet) -> CellTable {
+  claim every cell: Cell {
+    result[cell] == if targets.has(cell) { 0 } else { unreached }
+  }
+
+  var numbers = [unreached; max_cells]
+  for cell in 0..max_cells {
+    if targets.has(u8(cell)) { numbers[cell] = 0 }
+  }
+
+  numbers
+}
+
+pub spec fn changed_cells(before: CellTable, after: CellTable) -> Int {
+  range_list(0, max_cells).count(cell => before[cell] != after[cell])
+}
+
+pub proof fn changes_add_up(first: CellTable, second: CellTable, third: CellTable) {
+  claim changed_cells(first, third) <= changed_cells(first, second) + changed_cells(second, third)
+}
+
+pub proof fn one_change(before: CellTable, after: CellTable, cell: Cell) {
+  require every other: Cell { other == cell or after[other] == before[other] }
+  claim changed_cells(before, after) <= 1
+
+  count_differs_at(range_list(0, max_cells), cell, at => before[at] != after[at], _ => false)
+}
