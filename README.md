@@ -36,7 +36,7 @@ A maze is a text file like those in mazes/, or `-` for standard input. It has up
 The exit code is 0 after a timed run, 1 if the goal is unreachable (try mazes/sealed.txt), 2 for a bad maze or option, and 3 if the output is lost.
 
 ## How it works
-On each tick, src/trial.stet passes what the body senses to the controller, and the controller's wheel speeds back to the body. The controller, in src/robot.stet, never gets the maze. Its planner (flood.stet while exploring, route.stet for the race) points the way only when its plan is ready. The pilot commits to one known passage at a time, and the drive always keeps room to stop in the last of them. So a late plan just means that the robot brakes and waits.
+On each tick, src/rig.stet passes what the body senses to the controller, and the controller's wheel speeds back to the body. The controller, in src/robot.stet, never gets the maze. Its planner (flood.stet while exploring, route.stet for the race) points the way only when its plan is ready. The pilot commits to one known passage at a time, and the drive always keeps room to stop in the last of them. So a late plan just means that the robot brakes and waits.
 
 ## What's proved
 For every maze and every setting:

@@ -5,8 +5,9 @@ import system
 import ./body { SensorRange }
 import ./maze as mazes
 import ./report
+import ./rig { Settings }
 import ./robot { Allowance }
-import ./trial { Settings }
+import ./trial
 
 const exit_unreachable: u8 = 1
 const exit_bad_input: u8 = 2

@@ -2,9 +2,10 @@
 import ./grid { Cell, Grid, Heading }
 import ./maze { Maze }
 import ./picture { cell_name, draw }
+import ./rig { Settings }
 import ./robot { memory_bytes }
 import ./route { Leg }
-import ./trial { Lap, Settings, Trial }
+import ./trial { Lap, Trial }
 import ./units { millimeter, ticks_per_second }
 
 const legs_per_line = 16

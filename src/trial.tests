@@ -2,7 +2,7 @@ import ./grid { Grid, Heading, cell_at }
 import ./maze as mazes
 import ./drive { ticks_to_roll }
 import ./samples { Recipe, plain_distances }
-import ./units { cell_length, quarter_turn }
+import ./units { Acceleration, cell_length, quarter_turn }
 import ./wall_map { WallMap }
 
 // Generated settings are mostly huge or tiny, so these keep to the range where they matter.

@@ -1,0 +1,65 @@
+// The body and the controller, wired together in a maze and run on one clock.
+import ./body { Body, SensorRange }
+import ./grid { Cell, Heading, Slot }
+import ./maze { Maze }
+import ./robot { Allowance, Robot, Step }
+import ./units { Acceleration }
+import ./wall_map { WallMap }
+
+pub data Settings { acceleration: Acceleration, range: SensorRange, allowance: Allowance }
+
+pub type Rig { pub readonly maze: Maze, pub readonly body: Body, pub readonly robot: Robot }
+  // The robot's map is never wrong.
+  claim is_true_map(@robot.map, @maze)
+
+  claim @robot.start == @maze.start and @robot.goals == @maze.goals
+  claim every method { @maze == old @maze }
+
+pub fn Rig.new(maze: Maze, settings: Settings) -> Rig {
+  Rig {
+    maze,
+    body: Body.new(maze.start, settings.acceleration, settings.range),
+    robot: Robot.new(maze.grid, maze.start, maze.goals, settings.acceleration, settings.allowance),
+  }
+}
+
+pub fn Rig.tick(edit self) -> Step {
+  @body.sense(@maze, sighting => @robot.see(sighting))
+  step = @robot.tick()
+  @body.roll(@maze, step.wheels) catch crash { panic("the robot crashed: {crash.message}") }
+  step
+}
+
+// Everything that the map knows is so in the maze.
+pub spec fn is_true_map(map: WallMap, maze: Maze) -> Bool {
+  map.grid == maze.grid and every slot: Slot {
+    map.at(slot) is :unknown or (map.at(slot) is :closed) == maze.walls[slot]
+  }
+}
+
+// A passage that the robot knows to be open has no wall in the real maze.
+pub proof fn known_exits_are_real(map: WallMap, maze: Maze, cell: Cell, heading: Heading) {
+  require is_true_map(map, maze)
+  claim if map.known_exit(cell, heading) is some(next) { maze.exit(cell, heading) == next }
+}
+
+pub proof fn gives_up_rightly(rig: Rig) {
+  claim if rig.robot.stage() is :gave_up { rig.maze.has_no_solution() }
+
+  prove every steps: List<Heading> {
+    if rig.maze.end_of(rig.maze.start, steps) is some(end) {
+      rig.robot.map.possible_end(rig.maze.start, steps) == end
+    }
+  } by {
+    real_steps_are_possible(rig.robot.map, rig.maze, rig.maze.start, steps)
+  }
+}
+
+proof fn real_steps_are_possible(map: WallMap, maze: Maze, from: Cell, steps: [Heading]) {
+  require is_true_map(map, maze)
+  claim if maze.end_of(from, steps) is some(end) { map.possible_end(from, steps) == end }
+
+  if steps.first() is some(heading) and maze.exit(from, heading) is some(next) {
+    real_steps_are_possible(map, maze, next, steps[1..])
+  }
+}
