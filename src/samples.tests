@@ -3,6 +3,8 @@ import random
 import ./cell_set { CellSet }
 import ./grid { Cell, Grid, Heading, cell_at, max_cells, max_slots }
 import ./maze { Maze }
+import ./rig { Settings }
+import ./units { Acceleration }
 
 pub type Percent = Int where 0 <= it <= 100
 
@@ -33,6 +35,17 @@ pub fn Recipe.build(self) -> Maze {
   rng.shuffle(edit cells)
   for cell in cells.last_items(if @has_two_goals { 2 } else { 1 }) { goals.add(cell) }
   Maze { grid: @grid, walls, start: cells[0], goals }
+}
+
+// Generated settings are mostly huge or tiny, so these keep to the range where they matter.
+pub data Build { acceleration: Acceleration, range: u8, allowance: u8 }
+
+pub fn Build.settings(self) -> Settings {
+  Settings {
+    acceleration: @acceleration,
+    range: 90 + 10 * Int(@range),
+    allowance: 1 + Int(@allowance),
+  }
 }
 
 pub fn cells_of(grid: Grid) -> List<Cell> {

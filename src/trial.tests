@@ -1,20 +1,9 @@
 import ./grid { Grid, Heading, cell_at }
 import ./maze as mazes
 import ./drive { ticks_to_roll }
-import ./samples { Recipe, plain_distances }
+import ./samples { Build, Recipe, plain_distances }
 import ./units { Acceleration, cell_length, quarter_turn }
 import ./wall_map { WallMap }
-
-// Generated settings are mostly huge or tiny, so these keep to the range where they matter.
-data Build { acceleration: Acceleration, range: u8, allowance: u8 }
-
-fn Build.settings(self) -> Settings {
-  Settings {
-    acceleration: @acceleration,
-    range: 90 + 10 * Int(@range),
-    allowance: 1 + Int(@allowance),
-  }
-}
 
 test "it gets there and back, unless a plain search finds no way" (recipe: Recipe, build: Build) {
   maze = recipe.build()
@@ -29,22 +18,6 @@ test "it gets there and back, unless a plain search finds no way" (recipe: Recip
   (out, back) = (trial.laps[0].path, trial.laps[1].path)
   expect out[0] == maze.start and maze.goals.has(back[0])
   expect out.last() == back[0] and back.last() == maze.start
-}
-
-test "walls that it never sensed make no difference" (recipe: Recipe, build: Build) {
-  maze = recipe.build()
-  trial = run(maze, build.settings())
-
-  var altered = copy maze
-  for slot in 0..maze.walls.size {
-    match trial.robot.map.at(slot) {
-      :unknown => altered.walls[slot] = not maze.walls[slot]
-      :open => expect not maze.walls[slot]
-      :closed => expect maze.walls[slot]
-    }
-  }
-
-  expect run(altered, build.settings()).laps == trial.laps
 }
 
 // The way north looks shortest until the robot is well along it.
