@@ -1,6 +1,6 @@
 // The robot's body in the real maze. It does what its wheels are told and knows nothing of the
 // plan, so it's a separate check on the controller: it fails on any command that would crash it.
-import ./grid { Cell, Heading }
+import ./grid { Cell, Heading, a_step_goes_along, cells_ahead }
 import ./maze { Maze }
 import ./units { Acceleration, cell_length, millimeter, quarter_turn }
 import ./wiring { Sighting, Wheels }
@@ -31,6 +31,17 @@ pub fn Body.new(cell: Cell, acceleration: Acceleration, range: SensorRange) -> B
   Body { acceleration, range, cell }
 }
 
+// Whether a beam falls on one side of a cell.
+pub spec fn Body.can_see(self, maze: Maze, cell: Cell, side: Heading) -> Bool {
+  distance = cells_ahead(@cell, cell, side) * cell_length
+    + half_cell
+    - if side == @heading { @offset } else { 0 }
+  @turned == 0
+    and side != @heading.back
+    and maze.is_clear(@cell, cell, side)
+    and distance <= @range * millimeter
+}
+
 // Reads the beams to the front, left and right. Each reports the gaps that it passes and the wall
 // that stops it, as far as its range. They're no use in the middle of a turn.
 pub fn Body.sense(self, maze: Maze, report: fn(Sighting)) {
@@ -39,6 +50,13 @@ pub fn Body.sense(self, maze: Maze, report: fn(Sighting)) {
   for side in [@heading, @heading.left, @heading.right] {
     var cell = @cell, distance = if side == @heading { half_cell - @offset } else { half_cell }
     while distance.ceil_div(millimeter) <= @range {
+      invariant maze.is_clear(@cell, cell, side)
+      invariant distance
+        == cells_ahead(@cell, cell, side) * cell_length
+          + half_cell
+          - if side == @heading { @offset } else { 0 }
+
+      proof a_step_goes_along(maze.grid, cell, side)
       exit = maze.exit(cell, side)
       report(Sighting { cell, side, is_wall: exit is none })
       cell = exit else break

@@ -55,3 +55,60 @@ pub proof fn edges_are_shared(grid: Grid, cell: Cell, heading: Heading) {
     edge.to != cell and grid.edge(edge.to, heading.back) == Edge { to: cell, slot: edge.slot }
   }
 }
+
+// How far a cell is in the direction of a heading. It goes up by one with each step that way.
+pub spec fn along(cell: Cell, heading: Heading) -> Int {
+  opaque
+
+  claim 0 <= result < max_side
+
+  match heading {
+    :north => row_of(cell)
+    :east => column_of(cell)
+    :south => max_side - 1 - row_of(cell)
+    :west => max_side - 1 - column_of(cell)
+  }
+}
+
+// The row or column that a cell is in, when traveling by this heading.
+pub spec fn lane(cell: Cell, heading: Heading) -> Int {
+  opaque
+
+  if heading is :north | :south { column_of(cell) } else { row_of(cell) }
+}
+
+pub spec fn cells_ahead(from: Cell, to: Cell, heading: Heading) -> Int {
+  along(to, heading) - along(from, heading)
+}
+
+// Whether `to` is straight ahead of `from`, or is the same cell, and every cell on the way has an
+// exit.
+pub spec fn is_straight(
+  from: Cell,
+  to: Cell,
+  heading: Heading,
+  has_exit: fn(Cell) -> Bool,
+) -> Bool {
+  lane(from, heading) == lane(to, heading)
+    and cells_ahead(from, to, heading) >= 0
+    and every cell: Cell {
+      if lane(cell, heading) == lane(from, heading)
+          and along(from, heading) <= along(cell, heading) < along(to, heading) {
+        has_exit(cell)
+      }
+    }
+}
+
+pub proof fn a_step_goes_along(grid: Grid, cell: Cell, heading: Heading) {
+  claim if grid.edge(cell, heading) is some(edge) {
+    lane(edge.to, heading) == lane(cell, heading) and cells_ahead(cell, edge.to, heading) == 1
+  }
+}
+
+pub proof fn places_are_distinct(one: Cell, other: Cell, heading: Heading) {
+  about along(one, heading), along(other, heading)
+  claim if lane(one, heading) == lane(other, heading)
+      and along(one, heading) == along(other, heading) {
+    one == other
+  }
+}

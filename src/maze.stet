@@ -7,7 +7,7 @@
 //   o---o---o
 
 import ./cell_set { CellSet }
-import ./grid { Cell, Grid, Heading, Side, cell_at, max_slots }
+import ./grid { Cell, Grid, Heading, Side, cell_at, is_straight, max_slots }
 
 pub data Maze { grid: Grid, walls: [Bool; max_slots], start: Cell, goals: CellSet }
 
@@ -15,6 +15,11 @@ pub data Maze { grid: Grid, walls: [Bool; max_slots], start: Cell, goals: CellSe
 pub fn Maze.exit(self, cell: Cell, heading: Heading) -> Cell? {
   edge = try @grid.edge(cell, heading)
   if @walls[edge.slot] { none } else { edge.to }
+}
+
+// Whether there's a straight run from one cell to another, with no wall in it.
+pub spec fn Maze.is_clear(self, from: Cell, to: Cell, heading: Heading) -> Bool {
+  is_straight(from, to, heading, cell => @exit(cell, heading) is not none)
 }
 
 // Where some steps end, unless one of them meets a wall.

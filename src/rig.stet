@@ -24,10 +24,36 @@ pub fn Rig.new(maze: Maze, settings: Settings) -> Rig {
 }
 
 pub fn Rig.tick(edit self) -> Step {
-  @body.sense(@maze, sighting => @robot.see(sighting))
+  // The map learns only of walls and gaps that a beam falls on.
+  claim learns_by_sight(old @robot.map, @robot.map, old @body, @maze)
+
+  look(@body, @maze, edit @robot)
   step = @robot.tick()
   @body.roll(@maze, step.wheels) catch crash { panic("the robot crashed: {crash.message}") }
   step
+}
+
+fn look(body: Body, maze: Maze, edit robot: Robot) {
+  proved require is_true_map(robot.map, maze)
+  claim is_true_map(robot.map, maze)
+  claim learns_by_sight(old robot.map, robot.map, body, maze)
+  claim robot.start == old robot.start and robot.goals == old robot.goals
+
+  body.sense(maze, sighting => {
+    invariant learns_by_sight(old robot.map, robot.map, body, maze)
+
+    robot.see(sighting)
+  })
+}
+
+pub spec fn learns_by_sight(before: WallMap, after: WallMap, body: Body, maze: Maze) -> Bool {
+  every slot: Slot {
+    after.at(slot) == before.at(slot) or any cell: Cell {
+      any side: Heading {
+        maze.grid.edge(cell, side)?.slot == slot and body.can_see(maze, cell, side)
+      }
+    }
+  }
 }
 
 // Everything that the map knows is so in the maze.
