@@ -112,7 +112,11 @@ pub fn Robot.tick(edit self) -> Step {
 
   claim @map == old @map
 
+  // The drive gains room only by steering, and just enough for that cell or that turn.
+  claim @pilot.follows(old @pilot, @map)
+
   // The wheels turn at the drive's speed, which always leaves room to brake.
+  claim result.wheels == @pilot.wheels()
   claim result.wheels.left.abs() == result.wheels.right.abs() == @pilot.drive.speed
 
   // No more cells of the plan change than it says it repaired, which is no more than it's allowed.
