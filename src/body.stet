@@ -18,17 +18,25 @@ pub table Crash     | message: Str {
 }
 
 pub type Body {
-  acceleration: Acceleration,
+  pub readonly acceleration: Acceleration,
   range: SensorRange,
   pub readonly cell: Cell,
   pub readonly heading: Heading = :north,
   pub readonly wheels: Wheels = Wheels {},
-  offset: Int = 0,  // How far it's ahead of the middle of its cell.
-  turned: Int = 0,  // How far the left wheel has rolled in a turn that's not finished.
+  pub readonly offset: Int = 0,  // How far it's ahead of the middle of its cell.
+  pub readonly turned: Int = 0,  // How far the left wheel has rolled in a turn that's not finished.
 }
 
 pub fn Body.new(cell: Cell, acceleration: Acceleration, range: SensorRange) -> Body {
   Body { acceleration, range, cell }
+}
+
+// Whether it can drive straight to the middle of `stop`, and that's exactly this far.
+pub spec fn Body.is_short_of(self, maze: Maze, stop: Cell, distance: Int) -> Bool {
+  @turned == 0
+    and -half_cell < @offset <= half_cell
+    and maze.is_clear(@cell, stop, @heading)
+    and distance == cells_ahead(@cell, stop, @heading) * cell_length - @offset
 }
 
 // Whether a beam falls on one side of a cell.
@@ -83,8 +91,22 @@ pub fn Body.roll(edit self, maze: Maze, wheels: Wheels) fails Crash {
 
 // There's no margin: passing the middle of a cell with a wall ahead counts as hitting it.
 fn Body.advance(edit self, maze: Maze, distance: Int) fails Crash {
+  claim self == Body { ..old self, cell: @cell, offset: @offset }
+  claim every stop: Cell {
+    spec room = cells_ahead(old @cell, stop, @heading) * cell_length - old @offset
+    if (old self).is_short_of(maze, stop, room) and 0 <= distance <= room {
+      succeeds and @is_short_of(maze, stop, room - distance)
+    }
+  }
+
   @offset += distance
   while @offset > 0 {
+    invariant @offset + cells_ahead(old @cell, @cell, @heading) * cell_length
+      == old @offset + distance
+    invariant @offset > -half_cell or @offset == old @offset + distance
+    invariant maze.is_clear(old @cell, @cell, @heading)
+
+    proof a_step_goes_along(maze.grid, @cell, @heading)
     next = maze.exit(@cell, @heading) else fail :hit_wall
     if @offset <= half_cell { break }
     @cell = next
@@ -93,9 +115,23 @@ fn Body.advance(edit self, maze: Maze, distance: Int) fails Crash {
 }
 
 fn Body.turn(edit self, clockwise: Int) fails Crash {
+  claim self == Body { ..old self, heading: @heading, turned: @turned }
+  claim succeeds == (@offset == 0)
+  spec total = old @turned + clockwise
+  claim if succeeds {
+    @turned == total % quarter_turn
+      and Int(@heading) == (Int(old @heading) + total / quarter_turn).floor_mod(4)
+  }
+
   if @offset != 0 { fail :turned_off_center }
   @turned += clockwise
+  spec var quarters = 0
   while @turned.abs() >= quarter_turn {
+    invariant @turned + quarters * quarter_turn == total
+    invariant if total >= 0 { @turned >= 0 } else { @turned <= 0 }
+    invariant Int(@heading) == (Int(old @heading) + quarters).floor_mod(4)
+
+    spec quarters += @turned.sign()
     @heading = if @turned > 0 { @heading.right } else { @heading.left }
     @turned -= @turned.sign() * quarter_turn
   }

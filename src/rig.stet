@@ -1,16 +1,23 @@
 // The body and the controller, wired together in a maze and run on one clock.
-import ./body { Body, SensorRange }
-import ./grid { Cell, Heading, Slot }
+import ./body { Body, Crash, SensorRange }
+import ./grid { Cell, Heading, Slot, a_step_goes_along }
 import ./maze { Maze }
+import ./pilot { Pilot, turn_length }
 import ./robot { Allowance, Robot, Step }
-import ./units { Acceleration }
+import ./units { Acceleration, quarter_turn }
 import ./wall_map { WallMap }
+import ./wiring { Wheels }
 
 pub data Settings { acceleration: Acceleration, range: SensorRange, allowance: Allowance }
 
 pub type Rig { pub readonly maze: Maze, pub readonly body: Body, pub readonly robot: Robot }
   // The robot's map is never wrong.
   claim is_true_map(@robot.map, @maze)
+
+  // The drive's room, within which it can always brake, is just what the body has left to go.
+  claim is_on_course(@body, @robot.pilot, @robot.pilot.drive.room, @maze)
+  claim @body.wheels == @robot.pilot.wheels()
+  claim @body.acceleration == @robot.pilot.drive.acceleration
 
   claim @robot.start == @maze.start and @robot.goals == @maze.goals
   claim every method { @maze == old @maze }
@@ -23,21 +30,61 @@ pub fn Rig.new(maze: Maze, settings: Settings) -> Rig {
   }
 }
 
-pub fn Rig.tick(edit self) -> Step {
+pub fn Rig.tick(edit self) -> Step fails Crash {
+  // The body never hits a wall, skids, swerves or turns off center.
+  claim succeeds
+
   // The map learns only of walls and gaps that a beam falls on.
   claim learns_by_sight(old @robot.map, @robot.map, old @body, @maze)
 
   look(@body, @maze, edit @robot)
   step = @robot.tick()
-  @body.roll(@maze, step.wheels) catch crash { panic("the robot crashed: {crash.message}") }
+  proof steering_keeps_course(@body, old @robot.pilot, @robot.pilot, @robot.map, @maze)
+  obey(edit @body, @robot.pilot, @maze, step.wheels)
   step
+}
+
+// Whether rolling the wheels this far, in the pilot's present motion, leaves the body in the middle
+// of the pilot's stop and facing its heading, with no wall on the way.
+pub spec fn is_on_course(body: Body, pilot: Pilot, distance: Int, maze: Maze) -> Bool {
+  if pilot.motion is :straight {
+    return body.heading == pilot.heading and body.is_short_of(maze, pilot.stop, distance)
+  }
+
+  turned = pilot.motion.left * body.turned
+  body.cell == pilot.stop
+    and body.offset == 0
+    and 0 <= turned < quarter_turn
+    and turn_length(body.heading, pilot.heading, pilot.motion) == turned + distance
+}
+
+proof fn steering_keeps_course(body: Body, before: Pilot, after: Pilot, map: WallMap, maze: Maze) {
+  require is_true_map(map, maze), after.follows(before, map)
+  require is_on_course(body, before, before.drive.room, maze)
+  claim is_on_course(body, after, Int(after.drive.room) + after.drive.speed, maze)
+
+  known_exits_are_real(map, maze, before.stop, before.heading)
+  a_step_goes_along(maze.grid, before.stop, before.heading)
+}
+
+fn obey(edit body: Body, pilot: Pilot, maze: Maze, wheels: Wheels) fails Crash {
+  proved require wheels == pilot.wheels()
+  proved require (wheels.left - body.wheels.left).abs() <= body.acceleration
+  proved require (wheels.right - body.wheels.right).abs() <= body.acceleration
+  proved require is_on_course(body, pilot, Int(pilot.drive.room) + pilot.drive.speed, maze)
+  claim succeeds and is_on_course(body, pilot, pilot.drive.room, maze)
+  claim body.wheels == wheels and body.acceleration == old body.acceleration
+
+  body.roll(maze, wheels)
 }
 
 fn look(body: Body, maze: Maze, edit robot: Robot) {
   proved require is_true_map(robot.map, maze)
   claim is_true_map(robot.map, maze)
   claim learns_by_sight(old robot.map, robot.map, body, maze)
-  claim robot.start == old robot.start and robot.goals == old robot.goals
+  claim robot.start == old robot.start
+    and robot.goals == old robot.goals
+    and robot.pilot == old robot.pilot
 
   body.sense(maze, sighting => {
     invariant learns_by_sight(old robot.map, robot.map, body, maze)

@@ -31,7 +31,7 @@ pub fn run(maze: Maze, settings: Settings) -> Trial {
   var rig = Rig.new(maze, settings), laps = List<Lap>(), now = 0
   loop {
     from = rig.body.cell
-    step = rig.tick()
+    step = rig.tick() catch crash { panic("the robot crashed: {crash.message}") }
     stage = rig.robot.stage()
     if stage is :finished | :gave_up {
       proof gives_up_rightly(rig)
