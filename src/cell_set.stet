@@ -44,8 +44,11 @@ pub fn CellSet.is_empty(self) -> Bool {
 // Returns the first member from `start` on, going round to cell 0 after the last. A caller that
 // starts from its previous answer takes the members in turn, so that none is kept waiting.
 pub fn CellSet.next_from(self, start: Cell) -> Cell? {
+  claim if result is some(cell) { @has(cell) and not @is_empty() } else { @is_empty() }
+
   first = Int(start) / 64
   rest = @words[first] >> (start % 64)
+  proof lowest_bit_is_set(@words[first], start % 64)
   if rest != 0 { return u8(Int(start) + rest.trailing_zeros()) }
 
   for ahead in 1..=word_count {
@@ -54,4 +57,12 @@ pub fn CellSet.next_from(self, start: Cell) -> Cell? {
   }
 
   none
+}
+
+proof fn lowest_bit_is_set(word: u64, skipped: u8) {
+  require skipped < 64
+  claim if word >> skipped != 0 {
+    skipped + (word >> skipped).trailing_zeros() < 64
+      and (word >> (skipped + (word >> skipped).trailing_zeros())) & 1 == 1
+  } by bits
 }

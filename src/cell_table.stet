@@ -1,5 +1,6 @@
 // A number for each cell, which is how both planners keep their plan. A target has 0.
 import ./cell_set { CellSet }
+import ./counting { count_cells, fewer_cells }
 import ./grid { Cell, max_cells }
 
 pub type CellTable = [u16; max_cells]
@@ -34,4 +35,17 @@ pub proof fn one_change(before: CellTable, after: CellTable, cell: Cell) {
   claim changed_cells(before, after) <= 1
 
   count_differs_at(range_list(0, max_cells), cell, at => before[at] != after[at], _ => false)
+}
+
+pub spec fn cells_below(numbers: CellTable, level: Int) -> Int {
+  claim 0 <= result <= max_cells
+
+  count_cells(cell => numbers[cell] < level)
+}
+
+pub proof fn more_are_below(numbers: CellTable, cell: Cell, level: Int) {
+  require numbers[cell] < level
+  claim cells_below(numbers, numbers[cell]) < cells_below(numbers, level)
+
+  fewer_cells(other => numbers[other] < numbers[cell], other => numbers[other] < level, cell)
 }

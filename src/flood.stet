@@ -5,10 +5,15 @@
 // usual repair raises a cell to one more than its lowest neighbor, but then a dead end climbs two
 // steps a pass, and a sealed one never stops. So this repair has two stages. It first drains every
 // cell that has lost its way down, and then floods the dry cells again from their shore.
+part proofs/flood
+
 import ./cell_set { CellSet }
-import ./cell_table { CellTable, blank_table, changed_cells, one_change, unreached }
-import ./grid { Cell, Heading }
-import ./wall_map { WallMap }
+import ./cell_table {
+  CellTable, blank_table, cells_below, changed_cells, more_are_below, one_change, unreached,
+}
+import ./grid { Cell, Heading, max_cells, slots_are_distinct }
+import ./wall_map { WallMap, exits_go_both_ways }
+import ./wiring { Sighting }
 
 // The distance of a cell that the flood hasn't reached.
 const dry = unreached
@@ -20,26 +25,38 @@ pub type Flood {
   latest: Cell = 0,    // The cell that was repaired last.
 }
 
-// The flood covers the targets, and wherever a dry cell has a wet neighbor, one of them is
-// spreading.
+// Whatever is wrong with the distances is waiting for repair.
 pub spec fn Flood.is_sound(self, map: WallMap, targets: CellSet) -> Bool {
-  @covers(targets) and @has_no_gaps(map)
+  @covers(targets) and @is_smooth(map) and @is_supported(map)
 }
 
 spec fn Flood.covers(self, targets: CellSet) -> Bool {
-  every cell: Cell {
-    if targets.has(cell) { @distances[cell] == 0 }
-  }
+  every cell: Cell { targets.has(cell) == (@distances[cell] == 0) }
 }
 
-spec fn Flood.has_no_gaps(self, map: WallMap) -> Bool {
+// Neighbors differ by one at most, unless one of them is spreading.
+spec fn Flood.is_smooth(self, map: WallMap) -> Bool {
   every cell: Cell {
     every heading: Heading {
-      if @distances[cell] == dry and map.possible_exit(cell, heading) is some(next) {
-        @distances[next] == dry or @spreading.has(next) or @spreading.has(cell)
+      if map.possible_exit(cell, heading) is some(next)
+          and @distances[cell] > @distances[next] + 1 {
+        @spreading.has(next) or @spreading.has(cell)
       }
     }
   }
+}
+
+// A wet cell is a target or has a lower neighbor, unless it's in doubt.
+spec fn Flood.is_supported(self, map: WallMap) -> Bool {
+  every cell: Cell {
+    if 0 < @distances[cell] < dry and not @doubted.has(cell) {
+      any heading: Heading { @leads_down(map, cell, heading) }
+    }
+  }
+}
+
+pub spec fn Flood.leads_down(self, map: WallMap, cell: Cell, heading: Heading) -> Bool {
+  map.possible_exit(cell, heading) is some(next) and @distances[next] < @distances[cell]
 }
 
 pub fn Flood.new(targets: CellSet) -> Flood {
@@ -56,12 +73,24 @@ pub fn Flood.distance(self, cell: Cell) -> u16? {
   if @distances[cell] == dry { none } else { @distances[cell] }
 }
 
-// Call this when a wall is found between two cells. Only the higher can have been relying on it.
-pub fn Flood.note_wall(edit self, one: Cell, other: Cell) {
-  claim @distances == old @distances and @spreading == old @spreading
+// Puts a sighting on the map. Of the two cells beside a new wall, only the higher can have been
+// relying on the way through.
+pub fn Flood.record(edit self, edit map: WallMap, sighting: Sighting) {
+  claim map.has_learned(old map, sighting)
+  claim @distances == old @distances
+  claim if map == old map { self == old self }
+  claim every targets: CellSet {
+    if (old self).is_sound(old map, targets) { @is_sound(map, targets) }
+  }
 
-  if @distances[other] < @distances[one] < dry { @doubted.add(one) }
-  if @distances[one] < @distances[other] < dry { @doubted.add(other) }
+  cell = sighting.cell
+  edge = map.grid.edge(cell, sighting.side) else return
+  is_news = map.record(edge.slot, sighting.is_wall)
+  proof slots_are_distinct(map.grid, cell, sighting.side)
+  if not (is_news and sighting.is_wall) { return }
+
+  if @distances[edge.to] < @distances[cell] < dry { @doubted.add(cell) }
+  if @distances[cell] < @distances[edge.to] < dry { @doubted.add(edge.to) }
 }
 
 // Repairs one cell, by looking at its four neighbors. Returns false if there was nothing to do.
@@ -89,6 +118,14 @@ pub fn Flood.repair_one(edit self, map: WallMap) -> Bool {
 
 // Returns a heading toward a lower neighbor, with as little turning from `facing` as possible.
 pub fn Flood.way_down(self, map: WallMap, cell: Cell, facing: Heading) -> Heading? {
+  claim if result is some(heading) {
+    @leads_down(map, cell, heading)
+  } else {
+    every heading: Heading { not @leads_down(map, cell, heading) }
+  }
+
+  claim if @leads_down(map, cell, facing) { result == facing }
+
   for heading in [facing, facing.right, facing.left, facing.back] {
     if map.possible_exit(cell, heading) is some(next) and @distances[next] < @distances[cell] {
       return heading
@@ -98,36 +135,15 @@ pub fn Flood.way_down(self, map: WallMap, cell: Cell, facing: Heading) -> Headin
   none
 }
 
-// A cell that's still dry when the flood has settled has no way to a target.
-pub proof fn dry_is_cut_off(flood: Flood, map: WallMap, targets: CellSet, cell: Cell) {
-  require flood.is_sound(map, targets), flood.is_settled(), flood.distance(cell) is none
-  claim map.cuts_off(cell, targets)
-
-  prove every steps: List<Heading> {
-    if map.possible_end(cell, steps) is some(end) { flood.distances[end] == dry }
-  } by {
-    stays_dry(flood, map, cell, steps)
-  }
-}
-
-proof fn stays_dry(flood: Flood, map: WallMap, cell: Cell, steps: [Heading]) {
-  require flood.has_no_gaps(map), flood.is_settled(), flood.distances[cell] == dry
-  claim if map.possible_end(cell, steps) is some(end) { flood.distances[end] == dry }
-
-  if steps.first() is some(heading) and map.possible_exit(cell, heading) is some(next) {
-    stays_dry(flood, map, next, steps[1..])
-  }
-}
-
 // Drains the cell if it has no way down. Its higher neighbors are then in doubt too, and any
 // neighbor that stays wet may be the one to fill it again.
 fn Flood.review(edit self, map: WallMap, cell: Cell) {
   claim every other: Cell { other == cell or @distances[other] == old @distances[other] }
-  claim if (old self).has_no_gaps(map) { @has_no_gaps(map) }
-  claim every other: Cell {
-    if old @distances[other] == 0 { @distances[other] == 0 }
-  }
+  claim (@distances[cell] == 0) == (old @distances[cell] == 0)
+  claim if (old self).is_smooth(map) { @is_smooth(map) }
+  claim if (old self).is_supported(map) { @is_supported(map) }
 
+  proof exits_go_both_ways(map, cell)
   @doubted.remove(cell)
   distance = @distances[cell]
   if distance == 0 or @way_down(map, cell, :north) is not none { return }
@@ -146,27 +162,17 @@ fn Flood.review(edit self, map: WallMap, cell: Cell) {
 // has to wait for a repair of its own, since the allowance counts cells.
 fn Flood.spread(edit self, map: WallMap, cell: Cell) {
   claim every other: Cell { other == cell or @distances[other] == old @distances[other] }
-  claim if (old self).has_no_gaps(map) { @has_no_gaps(map) }
-  claim every other: Cell {
-    if old @distances[other] == 0 { @distances[other] == 0 }
-  }
+  claim (@distances[cell] == 0) == (old @distances[cell] == 0)
+  claim if (old self).is_smooth(map) { @is_smooth(map) }
+  claim if (old self).is_supported(map) { @is_supported(map) }
 
-  prove every other: Cell {
-    every heading: Heading {
-      if map.possible_exit(other, heading) == cell {
-        map.possible_exit(cell, heading.back) == other
-      }
-    }
-  }
-
+  proof exits_go_both_ways(map, cell)
   @spreading.remove(cell)
   for heading in Heading.all {
     next = map.possible_exit(cell, heading) else continue
-    if @distances[next] == dry - 1 { panic("a distance is far longer than any route in the maze") }
     if @is_too_high(cell, next) { @distances[cell] = @distances[next] + 1 }
   }
 
-  if @distances[cell] == dry - 1 { panic("a distance is far longer than any route in the maze") }
   for heading in Heading.all {
     next = map.possible_exit(cell, heading) else continue
     if @is_too_high(next, cell) { @spreading.add(next) }

@@ -10,9 +10,7 @@ fn Flood.settle(edit self, map: WallMap) -> Int {
 }
 
 fn add_wall(edit flood: Flood, edit map: WallMap, cell: Cell, heading: Heading) {
-  if map.grid.edge(cell, heading) is some(edge) and map.record(edge.slot, is_wall: true) {
-    flood.note_wall(cell, edge.to)
-  }
+  flood.record(edit map, Sighting { cell, side: heading, is_wall: true })
 }
 
 test "walls that arrive in mid-repair end in a plain search's distances" (

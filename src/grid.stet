@@ -56,6 +56,19 @@ pub proof fn edges_are_shared(grid: Grid, cell: Cell, heading: Heading) {
   }
 }
 
+// No other two cells mean that wall.
+pub proof fn slots_are_distinct(grid: Grid, cell: Cell, heading: Heading) {
+  claim every other: Cell {
+    every side: Heading {
+      if grid.edge(cell, heading) is some(edge)
+          and grid.edge(other, side) is some(same)
+          and same.slot == edge.slot {
+        (other == cell and same.to == edge.to) or (other == edge.to and same.to == cell)
+      }
+    }
+  }
+}
+
 // How far a cell is in the direction of a heading. It goes up by one with each step that way.
 pub spec fn along(cell: Cell, heading: Heading) -> Int {
   opaque

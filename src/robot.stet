@@ -30,6 +30,7 @@ pub type Robot {
   task: Task,
 }
   claim if @task is :seeking(flood) { flood.is_sound(@map, @goals) }
+  claim if @task is :returning(flood) { flood.is_sound(@map, CellSet.of(@start)) }
 
   // It only gives up if the walls on its map leave no way to a goal.
   claim if @task is :gave_up { @map.cuts_off(@start, @goals) }
@@ -94,12 +95,8 @@ pub fn Robot.see(edit self, sighting: Sighting) {
   claim @pilot == old @pilot and @stage() == (old self).stage() and @plan() == (old self).plan()
   claim never allocates
 
-  edge = @map.grid.edge(sighting.cell, sighting.side) else return
   match edit @task {
-    :seeking(flood) | :returning(flood) => {
-      is_news = @map.record(edge.slot, sighting.is_wall)
-      if is_news and sighting.is_wall { flood.note_wall(sighting.cell, edge.to) }
-    }
+    :seeking(flood) | :returning(flood) => flood.record(edit @map, sighting)
     // The timed run is planned and driven on the map as it was when exploring ended.
     :racing(_, _) | :finished | :gave_up => {}
   }

@@ -1,6 +1,7 @@
 // What the robot knows of the walls, at two bits each.
 import ./cell_set { CellSet }
 import ./grid { Cell, Grid, Heading, Slot, max_slots }
+import ./wiring { Sighting }
 
 pub type Wall = unknown | open | closed
 
@@ -41,6 +42,18 @@ pub fn WallMap.record(edit self, slot: Slot, is_wall: Bool) -> Bool {
   true
 }
 
+// Whether this is the map `before` with one sighting added, if that was news.
+pub spec fn WallMap.has_learned(self, before: WallMap, sighting: Sighting) -> Bool {
+  if before.grid.edge(sighting.cell, sighting.side) is some(edge)
+      and before.at(edge.slot) is :unknown {
+    @grid == before.grid
+      and @at(edge.slot) == (if sighting.is_wall { Wall.closed } else { Wall.open })
+      and every slot: Slot { slot == edge.slot or @at(slot) == before.at(slot) }
+  } else {
+    self == before
+  }
+}
+
 // Returns the next cell, unless a wall is known to be in the way. Exploring plans by these.
 pub fn WallMap.possible_exit(self, cell: Cell, heading: Heading) -> Cell? {
   edge = try @grid.edge(cell, heading)
@@ -63,6 +76,17 @@ pub spec fn WallMap.possible_end(self, from: Cell, steps: [Heading]) -> Cell? {
 pub spec fn WallMap.cuts_off(self, from: Cell, targets: CellSet) -> Bool {
   every steps: List<Heading> {
     not (@possible_end(from, steps) is some(end) and targets.has(end))
+  }
+}
+
+pub proof fn exits_go_both_ways(map: WallMap, cell: Cell) {
+  claim every heading: Heading { map.possible_exit(cell, heading) != cell }
+  claim every other: Cell {
+    every heading: Heading {
+      if map.possible_exit(other, heading) == cell {
+        map.possible_exit(cell, heading.back) == other
+      }
+    }
   }
 }
 
