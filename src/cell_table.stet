@@ -49,3 +49,16 @@ pub proof fn more_are_below(numbers: CellTable, cell: Cell, level: Int) {
 
   fewer_cells(other => numbers[other] < numbers[cell], other => numbers[other] < level, cell)
 }
+
+pub spec fn total(numbers: CellTable) -> Int {
+  claim result >= 0
+
+  numbers.sum()
+}
+
+pub proof fn total_falls(before: CellTable, after: CellTable, cell: Cell) {
+  require every other: Cell { other == cell or after[other] == before[other] }
+  claim total(after) - after[cell] == total(before) - before[cell]
+
+  prove after[..] == before[..].with_item_at(cell, after[cell])
+}

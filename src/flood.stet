@@ -9,8 +9,10 @@ part proofs/flood
 
 import ./cell_set { CellSet }
 import ./cell_table {
-  CellTable, blank_table, cells_below, changed_cells, more_are_below, one_change, unreached,
+  CellTable, blank_table, cells_below, changed_cells, more_are_below, total, total_falls,
+  one_change, unreached,
 }
+import ./counting { count_cells, fewer_cells }
 import ./grid { Cell, Heading, max_cells, slots_are_distinct }
 import ./wall_map { WallMap, exits_go_both_ways }
 import ./wiring { Sighting }
@@ -101,6 +103,10 @@ pub fn Flood.repair_one(edit self, map: WallMap) -> Bool {
 
   claim changed_cells(old @distances, @distances) <= Int(result)
 
+  // It settles in the end, and then stays as it is.
+  claim result == not (old self).is_settled()
+  claim if result { @work_left(map) < (old self).work_left(map) } else { self == old self }
+
   if @doubted.next_from(@latest) is some(cell) {
     @latest = cell
     @review(map, cell)
@@ -138,6 +144,11 @@ pub fn Flood.way_down(self, map: WallMap, cell: Cell, facing: Heading) -> Headin
 // Drains the cell if it has no way down. Its higher neighbors are then in doubt too, and any
 // neighbor that stays wet may be the one to fill it again.
 fn Flood.review(edit self, map: WallMap, cell: Cell) {
+  proved require @doubted.has(cell)
+  claim @work_left(map) < (old self).work_left(map) by {
+    review_is_progress(old self, self, map, cell)
+  }
+
   claim every other: Cell { other == cell or @distances[other] == old @distances[other] }
   claim (@distances[cell] == 0) == (old @distances[cell] == 0)
   claim if (old self).is_smooth(map) { @is_smooth(map) }
@@ -161,6 +172,11 @@ fn Flood.review(edit self, map: WallMap, cell: Cell) {
 // Lowers the cell to one more than its lowest neighbor. Any neighbor that it could lower in turn
 // has to wait for a repair of its own, since the allowance counts cells.
 fn Flood.spread(edit self, map: WallMap, cell: Cell) {
+  proved require @doubted.is_empty(), @spreading.has(cell)
+  claim @work_left(map) < (old self).work_left(map) by {
+    spread_is_progress(old self, self, map, cell)
+  }
+
   claim every other: Cell { other == cell or @distances[other] == old @distances[other] }
   claim (@distances[cell] == 0) == (old @distances[cell] == 0)
   claim if (old self).is_smooth(map) { @is_smooth(map) }

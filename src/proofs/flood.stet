@@ -1,4 +1,4 @@
-// Why a settled flood's distances are right.
+// Why the flood settles, and why its distances are right when it has.
 part of flood
 
 // A cell that's still dry when the flood has settled has no way to a target.
@@ -61,5 +61,77 @@ pub proof fn distances_are_exact(
 
   if steps.first() is some(heading) and map.possible_exit(cell, heading) is some(next) {
     distances_are_exact(flood, map, targets, next, steps[1..])
+  }
+}
+
+// Each repair makes this less. Draining dries a cell or clears a doubt. Spreading lowers a cell, or
+// else hands on from a cell that needn't be lowered to some that must be.
+pub spec fn Flood.work_left(self, map: WallMap) -> (Int, Int, Int) {
+  opaque
+
+  claim result.0 >= 0 and result.1 >= 0 and result.2 >= 0
+
+  if @doubted.is_empty() {
+    (0, total(@distances), count_cells(cell => @is_only_handing_on(map, cell)))
+  } else {
+    (1, count_cells(cell => @distances[cell] != dry), count_cells(cell => @doubted.has(cell)))
+  }
+}
+
+spec fn Flood.is_only_handing_on(self, map: WallMap, cell: Cell) -> Bool {
+  @spreading.has(cell) and every heading: Heading {
+    not (map.possible_exit(cell, heading) is some(next) and @is_too_high(cell, next))
+  }
+}
+
+proof fn review_is_progress(before: Flood, after: Flood, map: WallMap, cell: Cell) {
+  require before.doubted.has(cell), not after.doubted.has(cell)
+  require every other: Cell {
+    other == cell or after.distances[other] == before.distances[other]
+  }
+
+  require before.distances[cell] < after.distances[cell] == dry
+    or (before.distances[cell] == after.distances[cell] and every other: Cell {
+      if after.doubted.has(other) { before.doubted.has(other) }
+    })
+
+  claim after.work_left(map) < before.work_left(map)
+
+  unfold after.work_left(map)
+  unfold before.work_left(map)
+  fewer_cells(other => after.distances[other] != dry, other => before.distances[other] != dry, cell)
+  if before.distances[cell] == after.distances[cell] {
+    fewer_cells(other => after.doubted.has(other), other => before.doubted.has(other), cell)
+  }
+}
+
+proof fn spread_is_progress(before: Flood, after: Flood, map: WallMap, cell: Cell) {
+  require before.doubted.is_empty(), after.doubted == before.doubted
+  require every other: Cell {
+    other == cell or after.distances[other] == before.distances[other]
+  }
+
+  require after.distances[cell] < before.distances[cell]
+    or (after.distances[cell] == before.distances[cell]
+      and before.is_only_handing_on(map, cell)
+      and not after.spreading.has(cell)
+      and every other: Cell {
+        if after.spreading.has(other) and not before.spreading.has(other) {
+          after.is_too_high(other, cell)
+            and any heading: Heading { map.possible_exit(other, heading) == cell }
+        }
+      })
+
+  claim after.work_left(map) < before.work_left(map)
+
+  unfold after.work_left(map)
+  unfold before.work_left(map)
+  total_falls(before.distances, after.distances, cell)
+  if after.distances[cell] == before.distances[cell] {
+    fewer_cells(
+      other => after.is_only_handing_on(map, other),
+      other => before.is_only_handing_on(map, other),
+      cell,
+    )
   }
 }
