@@ -94,6 +94,21 @@ pub spec fn cells_ahead(from: Cell, to: Cell, heading: Heading) -> Int {
   along(to, heading) - along(from, heading)
 }
 
+// The cell that's this many steps ahead, if the grid goes that far.
+pub spec fn ahead(cell: Cell, heading: Heading, cells: Int) -> Cell {
+  opaque
+
+  u8.wrap(
+    cell
+      + cells * match heading {
+        :north => max_side
+        :east => 1
+        :south => -max_side
+        :west => -1
+      }
+  )
+}
+
 // Whether `to` is straight ahead of `from`, or is the same cell, and every cell on the way has an
 // exit.
 pub spec fn is_straight(
@@ -115,6 +130,18 @@ pub spec fn is_straight(
 pub proof fn a_step_goes_along(grid: Grid, cell: Cell, heading: Heading) {
   claim if grid.edge(cell, heading) is some(edge) {
     lane(edge.to, heading) == lane(cell, heading) and cells_ahead(cell, edge.to, heading) == 1
+  }
+}
+
+pub proof fn ahead_is_along(from: Cell, to: Cell, heading: Heading) {
+  require lane(from, heading) == lane(to, heading)
+  claim ahead(from, heading, cells_ahead(from, to, heading)) == to
+}
+
+pub proof fn back_is_opposite(heading: Heading) {
+  claim every cell: Cell {
+    lane(cell, heading.back) == lane(cell, heading)
+      and along(cell, heading.back) == max_side - 1 - along(cell, heading)
   }
 }
 

@@ -2,14 +2,25 @@
 //
 // The robot stops to turn, so a route is a series of legs, each a quarter turn and then a straight
 // from rest to rest. A leg's time depends only on its length, so one number a cell is enough.
+part proofs/route
+
 import ./cell_set { CellSet }
 import ./cell_table { CellTable, blank_table, changed_cells, unreached }
 import ./drive { ticks_to_roll }
-import ./grid { Cell, Heading }
+import ./grid {
+  Cell, Heading, a_step_goes_along, ahead, ahead_is_along, along, cells_ahead, lane, max_side,
+}
 import ./units { Acceleration, cell_length, quarter_turn }
-import ./wall_map { WallMap }
+import ./wall_map { WallMap, straights_go_both_ways }
 
 pub data Leg { heading: Heading, cells: u8 }
+
+pub spec fn Leg.end(self, from: Cell) -> Cell { ahead(from, @heading, @cells) }
+
+// Whether every passage on the leg is known to be open.
+pub spec fn Leg.is_clear(self, map: WallMap, from: Cell) -> Bool {
+  map.is_clear(from, @end(from), @heading) and cells_ahead(from, @end(from), @heading) == @cells
+}
 
 // How far the planner has got in trying the legs that end at a cell. It looks along each heading in
 // turn, clockwise from north, and can break off after any cell.
@@ -18,14 +29,21 @@ type Sweep { at: Cell, heading: Heading, cells: u8 }
 fn Sweep.new(at: Cell, heading: Heading) -> Sweep { Sweep { at, heading, cells: 0 } }
 
 pub type Route {
-  acceleration: Acceleration,
+  pub readonly acceleration: Acceleration,
   pub readonly ticks: CellTable,  // The best time found so far, from rest in each cell to a goal.
   improved: CellSet,              // These have to be swept.
   latest: Cell = 0,               // The cell that's being swept, or was last.
   sweep: Sweep? = none,
 }
 
+// Whatever is wrong with the times is waiting for repair.
+pub spec fn Route.is_sound(self, map: WallMap, goals: CellSet) -> Bool {
+  @is_in_order(map) and every cell: Cell { goals.has(cell) == (@ticks[cell] == 0) }
+}
+
 pub fn Route.new(goals: CellSet, acceleration: Acceleration) -> Route {
+  claim every map: WallMap { result.is_sound(map, goals) }
+
   Route { acceleration, ticks: blank_table(goals), improved: goals }
 }
 
@@ -35,21 +53,31 @@ pub fn Route.is_settled(self) -> Bool { @sweep is none and @improved.is_empty() 
 // the same from one call to the next.
 pub fn Route.repair_one(edit self, map: WallMap) -> Bool {
   claim changed_cells(old @ticks, @ticks) <= Int(result)
+  claim every cell: Cell { (@ticks[cell] == 0) == (old @ticks[cell] == 0) }
+  claim if (old self).is_in_order(map) { @is_in_order(map) }
 
   if @sweep is none {
     @latest = @improved.next_from(@latest) else return false
     @improved.remove(@latest)
+    proof if (old self).is_in_order(map) {
+      starting_keeps_order(old self, @resumed(Sweep.new(@latest, :north)), map)
+    }
   }
 
   var sweep = @sweep.take() else Sweep.new(@latest, :north)
   loop {
+    invariant if (old self).is_in_order(map) { @resumed(sweep).is_in_order(map) }
+
     // A cell that's already as quick has a shorter leg to everything beyond it.
     if map.known_exit(sweep.at, sweep.heading) is some(next) and @ticks[next] > @ticks[@latest] {
+      spec before = self
       @sweep = Sweep { ..sweep, at: next, cells: sweep.cells + 1 }
       @offer(next, @ticks[@latest] + @leg_ticks(sweep.cells + 1))
+      proof if (old self).is_in_order(map) { offering_keeps_order(before, sweep, self, next, map) }
       return true
     }
 
+    proof if (old self).is_in_order(map) { turning_keeps_order(self, sweep, map) }
     if sweep.heading is :west { return true }
     sweep = Sweep.new(@latest, sweep.heading.right)
   }
@@ -58,9 +86,24 @@ pub fn Route.repair_one(edit self, map: WallMap) -> Bool {
 // Returns the first leg of the quickest route from a cell, or none if that's a goal or has no
 // route.
 pub fn Route.best_leg(self, map: WallMap, from: Cell) -> Leg? {
+  claim if result is some(leg) {
+    @is_best(leg, map, from)
+  } else {
+    every end: Cell {
+      every heading: Heading { not @is_best_end(map, from, end, heading) }
+    }
+  }
+
   for heading in Heading.all {
     var at = from, cells: u8 = 0
     while map.known_exit(at, heading) is some(next) {
+      invariant map.is_clear(from, at, heading) and cells == cells_ahead(from, at, heading)
+      invariant every end: Cell {
+        if along(end, heading) <= along(at, heading) { not @is_best_end(map, from, end, heading) }
+      }
+
+      proof a_step_goes_along(map.grid, at, heading)
+      proof ahead_is_along(from, next, heading)
       at = next
       cells += 1
       if @ticks[at] + @leg_ticks(cells) == @ticks[from] { return Leg { heading, cells } }
@@ -70,6 +113,19 @@ pub fn Route.best_leg(self, map: WallMap, from: Cell) -> Leg? {
   none
 }
 
+// Whether a leg is known to be open, and takes just the time that the table falls by along it.
+pub spec fn Route.is_best(self, leg: Leg, map: WallMap, from: Cell) -> Bool {
+  leg.is_clear(map, from)
+    and leg.cells > 0
+    and @ticks[leg.end(from)] + leg_time(leg.cells, @acceleration) == @ticks[from]
+}
+
+// Whether some legs, all known to be open, lead from a cell to a goal.
+pub spec fn is_route(legs: [Leg], map: WallMap, from: Cell, goals: CellSet) -> Bool {
+  leg = legs.first() else return goals.has(from)
+  leg.is_clear(map, from) and is_route(legs[1..], map, leg.end(from), goals)
+}
+
 fn Route.offer(edit self, cell: Cell, ticks: Int) {
   if ticks < @ticks[cell] {
     @ticks[cell] = u16(ticks)
@@ -77,7 +133,19 @@ fn Route.offer(edit self, cell: Cell, ticks: Int) {
   }
 }
 
+// The time for a quarter turn and then a straight, each from rest to rest.
+pub spec fn leg_time(cells: Int, acceleration: Acceleration) -> Int {
+  opaque
+
+  claim result >= 1
+
+  ticks_to_roll(quarter_turn, acceleration)
+    + ticks_to_roll(u32(cells.clamp(1, 255) * cell_length), acceleration)
+}
+
 fn Route.leg_ticks(self, cells: u8) -> Int {
+  claim result == leg_time(cells, @acceleration)
+
   ticks_to_roll(quarter_turn, @acceleration)
     + ticks_to_roll(u32(cells) * cell_length, @acceleration)
 }

@@ -1,6 +1,9 @@
 // What the robot knows of the walls, at two bits each.
 import ./cell_set { CellSet }
-import ./grid { Cell, Grid, Heading, Slot, max_slots }
+import ./grid {
+  Cell, Grid, Heading, Slot, a_step_goes_along, back_is_opposite, cells_ahead, edges_are_shared,
+  is_straight, max_slots,
+}
 import ./wiring { Sighting }
 
 pub type Wall = unknown | open | closed
@@ -66,6 +69,11 @@ pub fn WallMap.known_exit(self, cell: Cell, heading: Heading) -> Cell? {
   if @at(edge.slot) is :open { edge.to } else { none }
 }
 
+// Whether there's a straight run from one cell to another, all known to be open.
+pub spec fn WallMap.is_clear(self, from: Cell, to: Cell, heading: Heading) -> Bool {
+  is_straight(from, to, heading, cell => @known_exit(cell, heading) is not none)
+}
+
 // Where some steps end, unless one of them meets a known wall.
 pub spec fn WallMap.possible_end(self, from: Cell, steps: [Heading]) -> Cell? {
   heading = steps.first() else return from
@@ -87,6 +95,20 @@ pub proof fn exits_go_both_ways(map: WallMap, cell: Cell) {
         map.possible_exit(cell, heading.back) == other
       }
     }
+  }
+}
+
+pub proof fn straights_go_both_ways(map: WallMap, from: Cell, to: Cell, heading: Heading) {
+  require map.is_clear(from, to, heading)
+  claim map.is_clear(to, from, heading.back)
+  claim cells_ahead(to, from, heading.back) == cells_ahead(from, to, heading)
+  decreases cells_ahead(from, to, heading)
+
+  back_is_opposite(heading)
+  a_step_goes_along(map.grid, from, heading)
+  edges_are_shared(map.grid, from, heading)
+  if from != to and map.known_exit(from, heading) is some(next) {
+    straights_go_both_ways(map, next, to, heading)
   }
 }
 

@@ -1,0 +1,192 @@
+// Why the route planner settles, and why its times are the best when it has.
+part of route
+
+// Every time in the table is that of some leg, and what's left after it, or more.
+spec fn Route.is_supported(self, map: WallMap) -> Bool {
+  every cell: Cell {
+    if 0 < @ticks[cell] < unreached {
+      any end: Cell {
+        any heading: Heading {
+          map.is_clear(end, cell, heading)
+            and end != cell
+            and @time_by(end, cell, heading) <= @ticks[cell]
+        }
+      }
+    }
+  }
+}
+
+// The time from `cell` to a goal, if the first leg stops at `end`. The heading is from the end.
+spec fn Route.time_by(self, end: Cell, cell: Cell, heading: Heading) -> Int {
+  @ticks[end] + leg_time(cells_ahead(end, cell, heading), @acceleration)
+}
+
+// Each leg that a sweep has got to was offered, or else passes a cell that's as quick as its end.
+spec fn Route.is_swept(self, map: WallMap) -> Bool {
+  every end: Cell {
+    every heading: Heading {
+      every cell: Cell {
+        if map.is_clear(end, cell, heading)
+            and 1 <= cells_ahead(end, cell, heading) <= @swept_cells(end, heading) {
+          @has_tried(end, cell, heading)
+        }
+      }
+    }
+  }
+}
+
+spec fn Route.has_tried(self, end: Cell, cell: Cell, heading: Heading) -> Bool {
+  @ticks[cell] <= @time_by(end, cell, heading) or any nearer: Cell {
+    lane(nearer, heading) == lane(end, heading)
+      and @ticks[nearer] <= @ticks[end]
+      and along(end, heading) < along(nearer, heading) <= along(cell, heading)
+  }
+}
+
+spec fn Route.swept_cells(self, end: Cell, heading: Heading) -> Int {
+  if @improved.has(end) { return 0 }
+  if @sweep is some(sweep) and end == @latest and Int(heading) >= Int(sweep.heading) {
+    return if heading == sweep.heading { sweep.cells } else { 0 }
+  }
+
+  max_side
+}
+
+spec fn Route.is_in_order(self, map: WallMap) -> Bool {
+  @is_supported(map)
+    and @is_swept(map)
+    and if @sweep is some(sweep) {
+      map.is_clear(@latest, sweep.at, sweep.heading)
+        and sweep.cells == cells_ahead(@latest, sweep.at, sweep.heading)
+    }
+}
+
+spec fn Route.resumed(self, sweep: Sweep) -> Route { Route { ..self, sweep } }
+
+proof fn starting_keeps_order(before: Route, after: Route, map: WallMap) {
+  require before.is_in_order(map),
+    before.sweep is none,
+    after.sweep == Sweep.new(after.latest, :north)
+  require after.ticks == before.ticks, after.acceleration == before.acceleration
+  require every cell: Cell {
+    cell == after.latest or after.improved.has(cell) == before.improved.has(cell)
+  }
+
+  claim after.is_in_order(map)
+}
+
+proof fn turning_keeps_order(route: Route, sweep: Sweep, map: WallMap) {
+  require route.resumed(sweep).is_in_order(map)
+  require not (map.known_exit(sweep.at, sweep.heading) is some(next)
+    and route.ticks[next] > route.ticks[route.latest])
+  claim if sweep.heading is :west {
+    Route { ..route, sweep: none }.is_in_order(map)
+  } else {
+    route.resumed(Sweep.new(route.latest, sweep.heading.right)).is_in_order(map)
+  }
+
+  a_step_goes_along(map.grid, sweep.at, sweep.heading)
+  prove every cell: Cell {
+    if map.is_clear(route.latest, cell, sweep.heading)
+        and cells_ahead(route.latest, cell, sweep.heading) > sweep.cells {
+      route.has_tried(route.latest, cell, sweep.heading)
+    }
+  }
+}
+
+proof fn offering_keeps_order(before: Route, sweep: Sweep, after: Route, next: Cell, map: WallMap) {
+  require before.resumed(sweep).is_in_order(map), map.known_exit(sweep.at, sweep.heading) == next
+  require after.latest == before.latest, after.acceleration == before.acceleration
+  require after.sweep is some(moved)
+    and moved.at == next
+    and moved.heading == sweep.heading
+    and moved.cells == sweep.cells + 1
+  require after.ticks[next] == min(
+    Int(before.ticks[next]),
+    before.ticks[before.latest] + leg_time(sweep.cells + 1, before.acceleration),
+  )
+  require every cell: Cell { cell == next or after.ticks[cell] == before.ticks[cell] }
+  require every cell: Cell {
+    after.improved.has(cell)
+      == (before.improved.has(cell) or after.ticks[cell] < before.ticks[cell])
+  }
+
+  claim after.is_in_order(map)
+
+  a_step_goes_along(map.grid, sweep.at, sweep.heading)
+  prove map.is_clear(after.latest, next, sweep.heading)
+  prove after.is_supported(map)
+  prove after.is_swept(map)
+}
+
+// No route through known passages is quicker than a settled table says.
+pub proof fn no_route_is_quicker(
+  route: Route,
+  map: WallMap,
+  goals: CellSet,
+  from: Cell,
+  legs: [Leg],
+) {
+  require route.is_sound(map, goals), route.is_settled(), is_route(legs, map, from, goals)
+  claim route.ticks[from] <= legs.sum(leg => leg_time(leg.cells, route.acceleration))
+
+  if legs.first() is some(leg) {
+    no_route_is_quicker(route, map, goals, leg.end(from), legs[1..])
+    straights_go_both_ways(map, from, leg.end(from), leg.heading)
+    no_leg_is_quicker(route, map, leg.end(from), from, leg.heading.back)
+  }
+}
+
+// Wherever a settled table has a time, `best_leg` finds a leg that achieves it.
+pub proof fn a_best_leg_is_found(route: Route, map: WallMap, goals: CellSet, from: Cell) {
+  require route.is_sound(map, goals), route.is_settled()
+  require not goals.has(from), route.ticks[from] != unreached
+  claim route.best_leg(map, from) is not none
+
+  prove every end: Cell {
+    every heading: Heading {
+      if map.is_clear(end, from, heading)
+          and end != from
+          and route.time_by(end, from, heading) <= route.ticks[from] {
+        route.is_best_end(map, from, end, heading.back)
+      }
+    }
+  } by {
+    straights_go_both_ways(map, end, from, heading)
+    no_leg_is_quicker(route, map, end, from, heading)
+  }
+}
+
+spec fn Route.is_best_end(self, map: WallMap, from: Cell, end: Cell, heading: Heading) -> Bool {
+  map.is_clear(from, end, heading)
+    and end != from
+    and @ticks[end] + leg_time(cells_ahead(from, end, heading), @acceleration) == @ticks[from]
+}
+
+// A sweep may stop at a cell that's as quick as its own, since that cell has a shorter leg to the
+// rest.
+proof fn no_leg_is_quicker(route: Route, map: WallMap, end: Cell, cell: Cell, heading: Heading) {
+  require route.is_swept(map), route.is_settled(), map.is_clear(end, cell, heading)
+  claim route.ticks[cell] <= route.time_by(end, cell, heading)
+  decreases cells_ahead(end, cell, heading)
+
+  prove every nearer: Cell {
+    if lane(nearer, heading) == lane(end, heading)
+        and route.ticks[nearer] <= route.ticks[end]
+        and along(end, heading) < along(nearer, heading) <= along(cell, heading) {
+      route.ticks[cell] <= route.time_by(end, cell, heading)
+    }
+  } by {
+    no_leg_is_quicker(route, map, nearer, cell, heading)
+    longer_takes_longer(
+      cells_ahead(nearer, cell, heading),
+      cells_ahead(end, cell, heading),
+      route.acceleration,
+    )
+  }
+}
+
+proof fn longer_takes_longer(shorter: Int, longer: Int, acceleration: Acceleration) {
+  require shorter <= longer
+  claim leg_time(shorter, acceleration) <= leg_time(longer, acceleration)
+}
