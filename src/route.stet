@@ -5,7 +5,8 @@
 part proofs/route
 
 import ./cell_set { CellSet }
-import ./cell_table { CellTable, blank_table, changed_cells, unreached }
+import ./cell_table { CellTable, blank_table, changed_cells, total, total_falls, unreached }
+import ./counting { count_cells, fewer_cells }
 import ./drive { ticks_to_roll }
 import ./grid {
   Cell, Heading, a_step_goes_along, ahead, ahead_is_along, along, cells_ahead, lane, max_side,
@@ -56,9 +57,14 @@ pub fn Route.repair_one(edit self, map: WallMap) -> Bool {
   claim every cell: Cell { (@ticks[cell] == 0) == (old @ticks[cell] == 0) }
   claim if (old self).is_in_order(map) { @is_in_order(map) }
 
+  // It settles in the end, and then stays as it is.
+  claim result == not (old self).is_settled()
+  claim if result { @work_left() < (old self).work_left() } else { self == old self }
+
   if @sweep is none {
     @latest = @improved.next_from(@latest) else return false
     @improved.remove(@latest)
+    proof fewer_cells(cell => @improved.has(cell), cell => (old @improved).has(cell), @latest)
     proof if (old self).is_in_order(map) {
       starting_keeps_order(old self, @resumed(Sweep.new(@latest, :north)), map)
     }
@@ -67,12 +73,17 @@ pub fn Route.repair_one(edit self, map: WallMap) -> Bool {
   var sweep = @sweep.take() else Sweep.new(@latest, :north)
   loop {
     invariant if (old self).is_in_order(map) { @resumed(sweep).is_in_order(map) }
+    invariant @resumed(sweep).work_left() <= (old self).work_left()
+    decreases Int(Heading.west) - Int(sweep.heading)
+
+    proof a_step_goes_along(map.grid, sweep.at, sweep.heading)
 
     // A cell that's already as quick has a shorter leg to everything beyond it.
     if map.known_exit(sweep.at, sweep.heading) is some(next) and @ticks[next] > @ticks[@latest] {
       spec before = self
       @sweep = Sweep { ..sweep, at: next, cells: sweep.cells + 1 }
       @offer(next, @ticks[@latest] + @leg_ticks(sweep.cells + 1))
+      proof total_falls(before.ticks, @ticks, next)
       proof if (old self).is_in_order(map) { offering_keeps_order(before, sweep, self, next, map) }
       return true
     }

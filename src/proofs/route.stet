@@ -63,6 +63,19 @@ spec fn Route.is_in_order(self, map: WallMap) -> Bool {
 
 spec fn Route.resumed(self, sweep: Sweep) -> Route { Route { ..self, sweep } }
 
+// Each repair makes this less. It improves a time, or begins a sweep, or takes one further.
+pub spec fn Route.work_left(self) -> (Int, Int, Int) {
+  claim result.0 >= 0 and result.1 >= 0 and result.2 >= 0
+
+  to_sweep = if @sweep is some(sweep) {
+    (Heading.all.size - Int(sweep.heading)) * max_side - along(sweep.at, sweep.heading)
+  } else {
+    0
+  }
+
+  (total(@ticks), count_cells(cell => @improved.has(cell)), to_sweep)
+}
+
 proof fn starting_keeps_order(before: Route, after: Route, map: WallMap) {
   require before.is_in_order(map),
     before.sweep is none,
