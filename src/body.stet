@@ -1,5 +1,6 @@
 // The robot's body in the real maze. It does what its wheels are told and knows nothing of the
 // plan, so it's a separate check on the controller: it fails on any command that would crash it.
+import ./cell_set { CellSet }
 import ./grid { Cell, Heading, a_step_goes_along, cells_ahead }
 import ./maze { Maze }
 import ./units { Acceleration, cell_length, millimeter, quarter_turn }
@@ -37,6 +38,11 @@ pub spec fn Body.is_short_of(self, maze: Maze, stop: Cell, distance: Int) -> Boo
     and -half_cell < @offset <= half_cell
     and maze.is_clear(@cell, stop, @heading)
     and distance == cells_ahead(@cell, stop, @heading) * cell_length - @offset
+}
+
+// Whether it's standing still in the middle of one of these cells.
+pub spec fn Body.is_parked_in(self, cells: CellSet) -> Bool {
+  cells.has(@cell) and @offset == 0 and @wheels == Wheels {}
 }
 
 // Whether a beam falls on one side of a cell.

@@ -13,7 +13,7 @@ import ./cell_table {
   one_change, unreached,
 }
 import ./counting { count_cells, fewer_cells }
-import ./grid { Cell, Heading, max_cells, slots_are_distinct }
+import ./grid { Cell, Heading, Walk, max_cells, slots_are_distinct }
 import ./wall_map { WallMap, exits_go_both_ways }
 import ./wiring { Sighting }
 

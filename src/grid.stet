@@ -29,6 +29,9 @@ pub fn cell_at(column: Int, row: Int) -> Cell {
 pub fn column_of(cell: Cell) -> Int { Int(cell) % max_side }
 pub fn row_of(cell: Cell) -> Int { Int(cell) / max_side }
 
+// Some steps, of any number.
+pub spec data Walk { steps: List<Heading> }
+
 pub data Grid { width: Side, height: Side }
 
 // The boundary between two cells: the cell on its far side, and the place for its wall.

@@ -7,7 +7,7 @@
 //   o---o---o
 
 import ./cell_set { CellSet }
-import ./grid { Cell, Grid, Heading, Side, cell_at, is_straight, max_slots }
+import ./grid { Cell, Grid, Heading, Side, Walk, cell_at, is_straight, max_slots }
 
 pub data Maze { grid: Grid, walls: [Bool; max_slots], start: Cell, goals: CellSet }
 
@@ -29,8 +29,8 @@ pub spec fn Maze.end_of(self, from: Cell, steps: [Heading]) -> Cell? {
 }
 
 pub spec fn Maze.has_no_solution(self) -> Bool {
-  every steps: List<Heading> {
-    not (@end_of(@start, steps) is some(end) and @goals.has(end))
+  every walk: Walk {
+    not (@end_of(@start, walk.steps) is some(end) and @goals.has(end))
   }
 }
 

@@ -1,6 +1,6 @@
 // The body and the controller, wired together in a maze and run on one clock.
 import ./body { Body, Crash, SensorRange }
-import ./grid { Cell, Heading, Slot, a_step_goes_along }
+import ./grid { Cell, Heading, Slot, Walk, a_step_goes_along }
 import ./maze { Maze }
 import ./pilot { Pilot, turn_length }
 import ./robot { Allowance, Robot, Step }
@@ -116,15 +116,26 @@ pub proof fn known_exits_are_real(map: WallMap, maze: Maze, cell: Cell, heading:
   claim if map.known_exit(cell, heading) is some(next) { maze.exit(cell, heading) == next }
 }
 
-pub proof fn gives_up_rightly(rig: Rig) {
+pub proof fn ends_rightly(rig: Rig) {
   claim if rig.robot.stage() is :gave_up { rig.maze.has_no_solution() }
+  claim if rig.robot.stage() is :finished {
+    not rig.maze.has_no_solution() and rig.body.is_parked_in(rig.maze.goals)
+  }
 
-  prove every steps: List<Heading> {
-    if rig.maze.end_of(rig.maze.start, steps) is some(end) {
-      rig.robot.map.possible_end(rig.maze.start, steps) == end
+  prove every walk: Walk {
+    if rig.maze.end_of(rig.maze.start, walk.steps) is some(end) {
+      rig.robot.map.possible_end(rig.maze.start, walk.steps) == end
     }
   } by {
-    real_steps_are_possible(rig.robot.map, rig.maze, rig.maze.start, steps)
+    real_steps_are_possible(rig.robot.map, rig.maze, rig.maze.start, walk.steps)
+  }
+
+  prove every walk: Walk {
+    if rig.robot.map.known_end(rig.maze.start, walk.steps) is some(end) {
+      rig.maze.end_of(rig.maze.start, walk.steps) == end
+    }
+  } by {
+    known_steps_are_real(rig.robot.map, rig.maze, rig.maze.start, walk.steps)
   }
 }
 
@@ -134,5 +145,14 @@ proof fn real_steps_are_possible(map: WallMap, maze: Maze, from: Cell, steps: [H
 
   if steps.first() is some(heading) and maze.exit(from, heading) is some(next) {
     real_steps_are_possible(map, maze, next, steps[1..])
+  }
+}
+
+proof fn known_steps_are_real(map: WallMap, maze: Maze, from: Cell, steps: [Heading]) {
+  require is_true_map(map, maze)
+  claim if map.known_end(from, steps) is some(end) { maze.end_of(from, steps) == end }
+
+  if steps.first() is some(heading) and map.known_exit(from, heading) is some(next) {
+    known_steps_are_real(map, maze, next, steps[1..])
   }
 }

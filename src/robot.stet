@@ -6,7 +6,9 @@ import ./grid { Cell, Grid, Slot }
 import ./pilot { Pilot }
 import ./route { Leg, Route }
 import ./units { Acceleration }
-import ./wall_map { Wall, WallMap }
+import ./wall_map {
+  Wall, WallMap, a_step_keeps_the_way, a_target_leads_to_itself, learning_keeps_the_way,
+}
 import ./wiring { Sighting, Wheels }
 
 // The size of a Robot, which is the same for every maze. A test measures it.
@@ -32,6 +34,12 @@ pub type Robot {
   claim if @task is :seeking(flood) { flood.is_sound(@map, @goals) }
   claim if @task is :returning(flood) { flood.is_sound(@map, CellSet.of(@start)) }
 
+  // It always knows a way home, and once it has been to a goal, it always knows a way to one.
+  claim @map.leads_to(@pilot.stop, CellSet.of(@start))
+  claim if @task is :returning(_) | :racing(_, _) { @map.leads_to(@pilot.stop, @goals) }
+  claim if @task is :racing(_, _) | :finished { @map.leads_to(@start, @goals) }
+  claim if @task is :finished { @goals.has(@pilot.stop) and @pilot.is_at_rest() }
+
   // It only gives up if the walls on its map leave no way to a goal.
   claim if @task is :gave_up { @map.cuts_off(@start, @goals) }
 
@@ -49,6 +57,7 @@ pub fn Robot.new(
   acceleration: Acceleration,
   allowance: Allowance,
 ) -> Robot {
+  proof a_target_leads_to_itself(WallMap.new(grid), start, CellSet.of(start))
   Robot {
     map: WallMap.new(grid),
     pilot: Pilot.new(start, acceleration),
@@ -100,6 +109,8 @@ pub fn Robot.see(edit self, sighting: Sighting) {
     // The timed run is planned and driven on the map as it was when exploring ended.
     :racing(_, _) | :finished | :gave_up => {}
   }
+
+  proof if @map != old @map { learning_keeps_the_way(old @map, @map, sighting) }
 }
 
 pub fn Robot.tick(edit self) -> Step {
@@ -141,8 +152,10 @@ pub fn Robot.tick(edit self) -> Step {
 
 // Moves on if the present task is over.
 fn Robot.start_next_task(edit self) {
+  proved require @pilot.is_at_rest()
   claim self == old self or (@stage() != (old self).stage() and @plan() == @blank_plan())
 
+  proof a_target_leads_to_itself(@map, @pilot.stop, @goals)
   match @task {
     :seeking(_) if @goals.has(@pilot.stop) => @task = :returning(Flood.new(CellSet.of(@start)))
     :seeking(flood) if flood.is_settled() and flood.distance(@start) is none => {
@@ -209,4 +222,7 @@ fn Robot.steer(edit self) {
     }
     :finished | :gave_up => {}
   }
+
+  proof a_step_keeps_the_way(@map, old @pilot.stop, @pilot.heading, @pilot.stop, @goals)
+  proof a_step_keeps_the_way(@map, old @pilot.stop, @pilot.heading, @pilot.stop, CellSet.of(@start))
 }

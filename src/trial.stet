@@ -1,7 +1,8 @@
 // Runs a trial to its end, and keeps a record of what an onlooker would see.
+import ./body { Body }
 import ./grid { Cell }
 import ./maze { Maze }
-import ./rig { Rig, Settings, gives_up_rightly, is_true_map }
+import ./rig { Rig, Settings, ends_rightly, is_true_map }
 import ./robot { Robot, Stage, Step }
 
 // A stop for thought. `step` is the place in its lap's path.
@@ -19,7 +20,7 @@ pub data Lap {
   top_speed: Int = 0,
 }
 
-pub data Trial { laps: List<Lap>, robot: Robot }
+pub data Trial { laps: List<Lap>, robot: Robot, body: Body }
 
 pub fn run(maze: Maze, settings: Settings) -> Trial {
   // The robot's map is never wrong.
@@ -28,14 +29,18 @@ pub fn run(maze: Maze, settings: Settings) -> Trial {
   // It calls the goal unreachable only when that's true.
   claim if result.robot.stage() is :gave_up { maze.has_no_solution() }
 
+  // Otherwise it finishes the timed run, and stops in the middle of a goal.
+  claim result.robot.stage() == if maze.has_no_solution() { Stage.gave_up } else { Stage.finished }
+  claim if result.robot.stage() is :finished { result.body.is_parked_in(maze.goals) }
+
   var rig = Rig.new(maze, settings), laps = List<Lap>(), now = 0
   loop {
     from = rig.body.cell
     step = rig.tick() catch crash { panic("the robot crashed: {crash.message}") }
     stage = rig.robot.stage()
     if stage is :finished | :gave_up {
-      proof gives_up_rightly(rig)
-      return Trial { laps, robot: rig.robot }
+      proof ends_rightly(rig)
+      return Trial { laps, robot: rig.robot, body: rig.body }
     }
 
     if laps.last()?.stage != stage { laps.push(Lap { stage, start: now, end: now, path: [from] }) }

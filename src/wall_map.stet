@@ -1,8 +1,10 @@
 // What the robot knows of the walls, at two bits each.
+part proofs/wall_map
+
 import ./cell_set { CellSet }
 import ./grid {
-  Cell, Grid, Heading, Slot, a_step_goes_along, back_is_opposite, cells_ahead, edges_are_shared,
-  is_straight, max_slots,
+  Cell, Grid, Heading, Slot, Walk, a_step_goes_along, back_is_opposite, cells_ahead,
+  edges_are_shared, is_straight, max_slots,
 }
 import ./wiring { Sighting }
 
@@ -82,33 +84,21 @@ pub spec fn WallMap.possible_end(self, from: Cell, steps: [Heading]) -> Cell? {
 
 // Whether the known walls alone cut a cell off from every target.
 pub spec fn WallMap.cuts_off(self, from: Cell, targets: CellSet) -> Bool {
-  every steps: List<Heading> {
-    not (@possible_end(from, steps) is some(end) and targets.has(end))
+  every walk: Walk {
+    not (@possible_end(from, walk.steps) is some(end) and targets.has(end))
   }
 }
 
-pub proof fn exits_go_both_ways(map: WallMap, cell: Cell) {
-  claim every heading: Heading { map.possible_exit(cell, heading) != cell }
-  claim every other: Cell {
-    every heading: Heading {
-      if map.possible_exit(other, heading) == cell {
-        map.possible_exit(cell, heading.back) == other
-      }
-    }
-  }
+// Where some steps end, if each of them is known to be open.
+pub spec fn WallMap.known_end(self, from: Cell, steps: [Heading]) -> Cell? {
+  heading = steps.first() else return from
+  @known_end(try @known_exit(from, heading), steps[1..])
 }
 
-pub proof fn straights_go_both_ways(map: WallMap, from: Cell, to: Cell, heading: Heading) {
-  require map.is_clear(from, to, heading)
-  claim map.is_clear(to, from, heading.back)
-  claim cells_ahead(to, from, heading.back) == cells_ahead(from, to, heading)
-  decreases cells_ahead(from, to, heading)
-
-  back_is_opposite(heading)
-  a_step_goes_along(map.grid, from, heading)
-  edges_are_shared(map.grid, from, heading)
-  if from != to and map.known_exit(from, heading) is some(next) {
-    straights_go_both_ways(map, next, to, heading)
+// Whether passages that are known to be open lead from a cell to a target.
+pub spec fn WallMap.leads_to(self, from: Cell, targets: CellSet) -> Bool {
+  any walk: Walk {
+    @known_end(from, walk.steps) is some(end) and targets.has(end)
   }
 }
 

@@ -6,10 +6,10 @@ pub proof fn dry_is_cut_off(flood: Flood, map: WallMap, targets: CellSet, cell: 
   require flood.is_sound(map, targets), flood.is_settled(), flood.distance(cell) is none
   claim map.cuts_off(cell, targets)
 
-  prove every steps: List<Heading> {
-    if map.possible_end(cell, steps) is some(end) { flood.distances[end] == dry }
+  prove every walk: Walk {
+    if map.possible_end(cell, walk.steps) is some(end) { flood.distances[end] == dry }
   } by {
-    stays_dry(flood, map, cell, steps)
+    stays_dry(flood, map, cell, walk.steps)
   }
 }
 
