@@ -25,16 +25,24 @@ pub fn Drive.allow(edit self, distance: u32) { @room += distance }
 
 pub fn Drive.is_at_rest(self) -> Bool { @speed == 0 and @room == 0 }
 
+pub spec fn Drive.rolling_left(self) -> Int {
+  if @is_at_rest() { 0 } else { @room + 1 }
+}
+
 // Chooses this tick's speed, and rolls that far.
 pub fn Drive.tick(edit self) {
   claim old @speed - @acceleration <= @speed <= old @speed + @acceleration
   claim @room == old @room - @speed
+
+  // It doesn't stop short.
+  claim (@speed > 0) == (old @room > 0)
 
   // A binary search for the highest speed that's safe.
   var safe = max(Int(@speed) - @acceleration, 0), limit = Int(@speed) + @acceleration
   while safe < limit {
     // Full braking is safe to begin with, and `safe` only rises to a speed that's been checked.
     invariant braking_distance(safe, @acceleration) <= @room
+    invariant @room == 0 or limit > 0
 
     speed = (safe + limit + 1) / 2
     if can_stop(speed, @acceleration, @room) { safe = speed } else { limit = speed - 1 }

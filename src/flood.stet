@@ -14,7 +14,7 @@ import ./cell_table {
 }
 import ./counting { count_cells, fewer_cells }
 import ./grid { Cell, Heading, Walk, max_cells, slots_are_distinct }
-import ./wall_map { WallMap, exits_go_both_ways }
+import ./wall_map { WallMap, exits_go_both_ways, known_steps_are_possible }
 import ./wiring { Sighting }
 
 // The distance of a cell that the flood hasn't reached.

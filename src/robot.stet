@@ -1,13 +1,16 @@
 // The controller. A Robot is all of its memory, and Sightings are all that it learns of the maze.
+part proofs/robot
+
 import ./cell_set { CellSet }
 import ./cell_table { CellTable, blank_table, changed_cells, changes_add_up }
-import ./flood { Flood, dry_is_cut_off }
-import ./grid { Cell, Grid, Slot }
+import ./flood { Flood, a_known_way_is_wet, dry_is_cut_off }
+import ./grid { Cell, Grid, Heading, Slot, a_step_goes_along, ahead_is_along }
 import ./pilot { Pilot }
-import ./route { Leg, Route }
+import ./route { Leg, Route, a_best_leg_is_found, a_known_way_has_a_time }
 import ./units { Acceleration }
 import ./wall_map {
   Wall, WallMap, a_step_keeps_the_way, a_target_leads_to_itself, learning_keeps_the_way,
+  news_leaves_less_unknown,
 }
 import ./wiring { Sighting, Wheels }
 
@@ -33,6 +36,9 @@ pub type Robot {
 }
   claim if @task is :seeking(flood) { flood.is_sound(@map, @goals) }
   claim if @task is :returning(flood) { flood.is_sound(@map, CellSet.of(@start)) }
+  claim if @task is :racing(route, leg) {
+    route.is_sound(@map, @goals) and leg.is_clear(@map, @pilot.stop)
+  }
 
   // It always knows a way home, and once it has been to a goal, it always knows a way to one.
   claim @map.leads_to(@pilot.stop, CellSet.of(@start))
@@ -78,6 +84,15 @@ pub fn Robot.stage(self) -> Stage {
   }
 }
 
+pub fn Robot.is_over(self) -> Bool { @task is :finished | :gave_up }
+
+pub spec fn Robot.is_exploring(self) -> Bool { @task is :seeking(_) | :returning(_) }
+
+// Whether it's standing before a wall or gap that it has yet to be told of.
+pub spec fn Robot.needs_a_sighting(self) -> Bool {
+  @is_exploring() and @pilot.is_at_rest() and not @map.knows(@pilot.stop, @pilot.heading)
+}
+
 // The planner's number for each cell. There's no plan once the trial is over.
 pub spec fn Robot.plan(self) -> CellTable {
   match @task {
@@ -101,6 +116,8 @@ pub fn Robot.see(edit self, sighting: Sighting) {
         and @map.at(slot) == if sighting.is_wall { Wall.closed } else { Wall.open })
   }
 
+  claim if @is_exploring() { @map.has_learned(old @map, sighting) } else { self == old self }
+  claim self == old self or @work_left() < (old self).work_left()
   claim @pilot == old @pilot and @stage() == (old self).stage() and @plan() == (old self).plan()
   claim never allocates
 
@@ -110,7 +127,10 @@ pub fn Robot.see(edit self, sighting: Sighting) {
     :racing(_, _) | :finished | :gave_up => {}
   }
 
-  proof if @map != old @map { learning_keeps_the_way(old @map, @map, sighting) }
+  proof if @map != old @map {
+    learning_keeps_the_way(old @map, @map, sighting)
+    news_leaves_less_unknown(old @map, @map, sighting)
+  }
 }
 
 pub fn Robot.tick(edit self) -> Step {
@@ -134,6 +154,12 @@ pub fn Robot.tick(edit self) -> Step {
   )
     <= result.repairs
     <= @allowance
+
+  // It always gets nearer to the end of the trial.
+  claim (old self).is_over()
+    or (old self).needs_a_sighting()
+    or @work_left() < (old self).work_left()
+
   claim Robot.repair_one.calls.size <= old @allowance
   claim never allocates
 
@@ -153,7 +179,12 @@ pub fn Robot.tick(edit self) -> Step {
 // Moves on if the present task is over.
 fn Robot.start_next_task(edit self) {
   proved require @pilot.is_at_rest()
-  claim self == old self or (@stage() != (old self).stage() and @plan() == @blank_plan())
+  claim @map == old @map and @pilot == old @pilot
+  claim if (old self).has_further_to_go() or (old self).is_over() {
+    self == old self
+  } else {
+    @stages_left() < (old self).stages_left() and @plan() == @blank_plan()
+  }
 
   proof a_target_leads_to_itself(@map, @pilot.stop, @goals)
   match @task {
@@ -163,6 +194,7 @@ fn Robot.start_next_task(edit self) {
       @task = :gave_up
     }
     :returning(_) if @pilot.stop == @start => {
+      proof ahead_is_along(@start, @start, @pilot.heading)
       route = Route.new(@goals, @pilot.drive.acceleration)
       @task = :racing(route, Leg { heading: @pilot.heading, cells: 0 })
     }
@@ -175,10 +207,20 @@ fn Robot.start_next_task(edit self) {
 fn Robot.think(edit self) -> Int {
   claim @stage() == (old self).stage()
   claim changed_cells((old self).plan(), @plan()) <= result <= @allowance
+  claim if (old self).is_plan_ready() {
+    self == old self
+  } else {
+    @thinking_left() < (old self).thinking_left()
+  }
 
   var repairs = 0
   while repairs < @allowance {
     invariant changed_cells((old self).plan(), @plan()) <= repairs
+    invariant if repairs == 0 {
+      self == old self
+    } else {
+      not (old self).is_plan_ready() and @thinking_left() < (old self).thinking_left()
+    }
 
     spec before = @plan()
     is_repaired = @repair_one()
@@ -192,6 +234,8 @@ fn Robot.think(edit self) -> Int {
 
 fn Robot.repair_one(edit self) -> Bool {
   claim changed_cells((old self).plan(), @plan()) <= Int(result)
+  claim result == not (old self).is_plan_ready()
+  claim if result { @thinking_left() < (old self).thinking_left() } else { self == old self }
 
   match edit @task {
     :seeking(flood) | :returning(flood) => flood.repair_one(@map)
@@ -209,8 +253,17 @@ fn Robot.is_plan_ready(self) -> Bool {
 }
 
 fn Robot.steer(edit self) {
+  proved require @is_plan_ready()
   claim @stage() == (old self).stage() and @plan() == (old self).plan()
+  claim @thinking_left() == (old self).thinking_left()
+  claim self == old self or @steering_left() < (old self).steering_left()
+  claim if (old self).has_further_to_go()
+      and (old @pilot).is_at_rest()
+      and not (old self).needs_a_sighting() {
+    @steering_left() < (old self).steering_left()
+  }
 
+  proof if @has_further_to_go() { a_ready_plan_shows_the_way(self) }
   match edit @task {
     :seeking(flood) | :returning(flood) => {
       heading = flood.way_down(@map, @pilot.stop, @pilot.heading) else return
@@ -218,7 +271,10 @@ fn Robot.steer(edit self) {
     }
     :racing(route, leg) => {
       if leg.cells == 0 { leg = route.best_leg(@map, @pilot.stop) else return }
+      spec end = leg.end(@pilot.stop)
+      proof a_step_goes_along(@map.grid, @pilot.stop, leg.heading)
       if @pilot.steer(@map, leg.heading) { leg.cells -= 1 }
+      proof ahead_is_along(@pilot.stop, end, leg.heading)
     }
     :finished | :gave_up => {}
   }

@@ -5,11 +5,13 @@
 part proofs/route
 
 import ./cell_set { CellSet }
-import ./cell_table { CellTable, blank_table, changed_cells, total, total_falls, unreached }
+import ./cell_table {
+  CellTable, blank_table, cells_below, changed_cells, more_are_below, total, total_falls, unreached,
+}
 import ./counting { count_cells, fewer_cells }
 import ./drive { ticks_to_roll }
 import ./grid {
-  Cell, Heading, a_step_goes_along, ahead, ahead_is_along, along, cells_ahead, lane, max_side,
+  Cell, Heading, Walk, a_step_goes_along, ahead, ahead_is_along, along, cells_ahead, lane, max_side,
 }
 import ./units { Acceleration, cell_length, quarter_turn }
 import ./wall_map { WallMap, straights_go_both_ways }

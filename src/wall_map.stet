@@ -2,6 +2,7 @@
 part proofs/wall_map
 
 import ./cell_set { CellSet }
+import ./counting { fewer }
 import ./grid {
   Cell, Grid, Heading, Slot, Walk, a_step_goes_along, back_is_opposite, cells_ahead,
   edges_are_shared, is_straight, max_slots,
@@ -57,6 +58,16 @@ pub spec fn WallMap.has_learned(self, before: WallMap, sighting: Sighting) -> Bo
   } else {
     self == before
   }
+}
+
+pub spec fn WallMap.knows(self, cell: Cell, side: Heading) -> Bool {
+  if @grid.edge(cell, side) is some(edge) { @at(edge.slot) is not :unknown }
+}
+
+pub spec fn WallMap.unknown_count(self) -> Int {
+  claim result >= 0
+
+  range_list(0, max_slots).count(slot => @at(slot.clamp(0, max_slots - 1)) is :unknown)
 }
 
 // Returns the next cell, unless a wall is known to be in the way. Exploring plans by these.

@@ -24,6 +24,27 @@ proof fn stays_dry(flood: Flood, map: WallMap, cell: Cell, steps: [Heading]) {
   }
 }
 
+// A settled flood that has reached one cell has reached every cell with a known way to it.
+pub proof fn a_known_way_is_wet(
+  flood: Flood,
+  map: WallMap,
+  targets: CellSet,
+  from: Cell,
+  to: Cell,
+) {
+  require flood.is_sound(map, targets), flood.is_settled(), map.leads_to(from, CellSet.of(to))
+  claim flood.distance(to) is none or flood.distance(from) is not none
+
+  prove every walk: Walk {
+    if map.known_end(from, walk.steps) == to and flood.distances[from] == dry {
+      flood.distances[to] == dry
+    }
+  } by {
+    known_steps_are_possible(map, from, walk.steps)
+    stays_dry(flood, map, from, walk.steps)
+  }
+}
+
 // The way down passes a cell at every lower distance, so no distance can get near `dry`.
 proof fn distances_are_short(flood: Flood, map: WallMap, cell: Cell) {
   require flood.is_smooth(map), flood.is_supported(map), flood.is_settled()

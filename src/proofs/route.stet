@@ -203,3 +203,42 @@ proof fn longer_takes_longer(shorter: Int, longer: Int, acceleration: Accelerati
   require shorter <= longer
   claim leg_time(shorter, acceleration) <= leg_time(longer, acceleration)
 }
+
+// No turn and single step takes longer, even at the lowest acceleration.
+const slowest_step = 255
+
+// Sixteen bits are enough, so a settled table has a time for every cell with a known way to a goal.
+pub proof fn a_known_way_has_a_time(route: Route, map: WallMap, goals: CellSet, from: Cell) {
+  require route.is_sound(map, goals), route.is_settled(), map.leads_to(from, goals)
+  claim route.ticks[from] != unreached
+
+  prove every walk: Walk {
+    if map.known_end(from, walk.steps) is some(end) and goals.has(end) {
+      route.ticks[from] != unreached
+    }
+  } by {
+    times_are_short(route, map, from, walk.steps, route.ticks[from])
+  }
+}
+
+// On the way to a goal, the time falls by one slow step at most, so it takes many cells to get
+// high.
+proof fn times_are_short(route: Route, map: WallMap, from: Cell, steps: [Heading], level: Int) {
+  require route.is_swept(map), route.is_settled(), level <= route.ticks[from]
+  require map.known_end(from, steps) is some(end) and route.ticks[end] == 0
+  claim level <= slowest_step * cells_below(route.ticks, level)
+  decreases steps.size
+
+  if steps.first() is some(heading) and map.known_exit(from, heading) is some(next) {
+    a_step_goes_along(map.grid, from, heading)
+    straights_go_both_ways(map, from, next, heading)
+    no_leg_is_quicker(route, map, next, from, heading.back)
+    one_step_is_quick(route.acceleration)
+    times_are_short(route, map, next, steps[1..], min(level, route.ticks[next]))
+    if route.ticks[next] < level { more_are_below(route.ticks, next, level) }
+  }
+}
+
+proof fn one_step_is_quick(acceleration: Acceleration) {
+  claim leg_time(1, acceleration) <= slowest_step
+}

@@ -90,3 +90,25 @@ proof fn learning_keeps_steps(
     learning_keeps_steps(before, after, sighting, next, steps[1..])
   }
 }
+
+pub proof fn known_steps_are_possible(map: WallMap, from: Cell, steps: [Heading]) {
+  claim if map.known_end(from, steps) is some(end) { map.possible_end(from, steps) == end }
+
+  if steps.first() is some(heading) and map.known_exit(from, heading) is some(next) {
+    known_steps_are_possible(map, next, steps[1..])
+  }
+}
+
+pub proof fn news_leaves_less_unknown(before: WallMap, after: WallMap, sighting: Sighting) {
+  require after.has_learned(before, sighting), after != before
+  claim after.unknown_count() < before.unknown_count()
+
+  if before.grid.edge(sighting.cell, sighting.side) is some(edge) {
+    fewer(
+      max_slots,
+      slot => after.at(slot.clamp(0, max_slots - 1)) is :unknown,
+      slot => before.at(slot.clamp(0, max_slots - 1)) is :unknown,
+      edge.slot,
+    )
+  }
+}

@@ -1,0 +1,78 @@
+// Why the robot never gets stuck, or goes round in circles.
+part of robot
+
+// Every tick makes this less, and a sighting never makes it more. Each part may start again when
+// an earlier one falls, as the planner's work does when a wall is found.
+pub spec fn Robot.work_left(self) -> (Int, Int, (Int, Int, Int), (Int, Int, Int), Int) {
+  (
+    @stages_left(),
+    @map.unknown_count(),
+    @thinking_left(),
+    @steering_left(),
+    @pilot.drive.rolling_left(),
+  )
+}
+
+spec fn Robot.stages_left(self) -> Int {
+  match @task {
+    :seeking(_) => 3
+    :returning(_) => 2
+    :racing(_, _) => 1
+    :finished | :gave_up => 0
+  }
+}
+
+spec fn Robot.thinking_left(self) -> (Int, Int, Int) {
+  match @task {
+    :seeking(flood) | :returning(flood) => flood.work_left(@map)
+    :racing(route, _) => route.work_left()
+    :finished | :gave_up => (0, 0, 0)
+  }
+}
+
+// The plan's number for where it's heading, the cells left in this leg, and whether it has to turn.
+spec fn Robot.steering_left(self) -> (Int, Int, Int) {
+  match @task {
+    :seeking(flood) | :returning(flood) => (
+      flood.distances[@pilot.stop],
+      0,
+      Int(not flood.leads_down(@map, @pilot.stop, @pilot.heading)),
+    )
+    :racing(route, leg) =>
+      (route.ticks[leg.end(@pilot.stop)], leg.cells, Int(leg.heading != @pilot.heading))
+    :finished | :gave_up => (0, 0, 0)
+  }
+}
+
+// Whether the task is one that `start_next_task` would leave as it is.
+spec fn Robot.has_further_to_go(self) -> Bool {
+  match @task {
+    :seeking(flood) =>
+      not @goals.has(@pilot.stop) and not (flood.is_settled() and flood.distance(@start) is none)
+    :returning(_) => @pilot.stop != @start
+    :racing(_, _) => not @goals.has(@pilot.stop)
+    :finished | :gave_up => false
+  }
+}
+
+proof fn a_ready_plan_shows_the_way(robot: Robot) {
+  require robot.is_plan_ready(), robot.has_further_to_go()
+  claim match robot.task {
+    :seeking(flood) | :returning(flood) => any heading: Heading {
+      flood.leads_down(robot.map, robot.pilot.stop, heading)
+    }
+    :racing(route, _) => route.best_leg(robot.map, robot.pilot.stop) is not none
+    :finished | :gave_up => true
+  }
+
+  (map, stop, home) = (robot.map, robot.pilot.stop, CellSet.of(robot.start))
+  if robot.task is :seeking(flood) {
+    a_known_way_is_wet(flood, map, robot.goals, stop, robot.start)
+  }
+
+  if robot.task is :returning(flood) { a_known_way_is_wet(flood, map, home, stop, robot.start) }
+  if robot.task is :racing(route, _) {
+    a_known_way_has_a_time(route, map, robot.goals, stop)
+    a_best_leg_is_found(route, map, robot.goals, stop)
+  }
+}
