@@ -1,7 +1,7 @@
 // The robot's body in the real maze. It does what its wheels are told and knows nothing of the
 // plan, so it's a separate check on the controller: it fails on any command that would crash it.
 import ./cell_set { CellSet }
-import ./grid { Cell, Heading, a_step_goes_along, cells_ahead }
+import ./grid { Cell, Heading, a_step_goes_along, along, cells_ahead, max_side }
 import ./maze { Maze }
 import ./units { Acceleration, cell_length, millimeter, quarter_turn }
 import ./wiring { Sighting, Wheels }
@@ -58,9 +58,16 @@ pub spec fn Body.can_see(self, maze: Maze, cell: Cell, side: Heading) -> Bool {
 
 // Reads the beams to the front, left and right. Each reports the gaps that it passes and the wall
 // that stops it, as far as its range. They're no use in the middle of a turn.
-pub fn Body.sense(self, maze: Maze, report: fn(Sighting)) {
-  if @turned != 0 { return }
+pub fn Body.sense(self, maze: Maze) -> List<Sighting> {
+  claim every sighting in result { @can_report(maze, sighting) }
 
+  // From the middle of a cell, even the shortest beam shows whether the way ahead is open.
+  claim if @turned == 0 and @offset == 0 { @begins_ahead(result) }
+
+  var sightings = List<Sighting>()
+  if @turned != 0 { return sightings }
+
+  sightings.reserve(3 * max_side)
   for side in [@heading, @heading.left, @heading.right] {
     var cell = @cell, distance = if side == @heading { half_cell - @offset } else { half_cell }
     while distance.ceil_div(millimeter) <= @range {
@@ -69,14 +76,30 @@ pub fn Body.sense(self, maze: Maze, report: fn(Sighting)) {
         == cells_ahead(@cell, cell, side) * cell_length
           + half_cell
           - if side == @heading { @offset } else { 0 }
+      invariant every sighting in sightings { @can_report(maze, sighting) }
+      invariant @offset != 0
+        or @begins_ahead(sightings)
+        or (sightings.is_empty() and cell == @cell and side == @heading)
+      decreases max_side - along(cell, side)
 
       proof a_step_goes_along(maze.grid, cell, side)
       exit = maze.exit(cell, side)
-      report(Sighting { cell, side, is_wall: exit is none })
+      sightings.push(Sighting { cell, side, is_wall: exit is none })
       cell = exit else break
       distance += cell_length
     }
   }
+
+  sightings
+}
+
+pub spec fn Body.can_report(self, maze: Maze, sighting: Sighting) -> Bool {
+  @can_see(maze, sighting.cell, sighting.side)
+    and sighting.is_wall == (maze.exit(sighting.cell, sighting.side) is none)
+}
+
+pub spec fn Body.begins_ahead(self, sightings: [Sighting]) -> Bool {
+  sightings.first() is some(first) and first.cell == @cell and first.side == @heading
 }
 
 // Moves for one tick.

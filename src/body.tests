@@ -13,9 +13,7 @@ const hall = """
   """
 
 fn Body.sightings(self, maze: Maze) -> List<(Cell, Heading, Bool)> {
-  var seen = List<(Cell, Heading, Bool)>()
-  @sense(maze, sighting => seen.push((sighting.cell, sighting.side, sighting.is_wall)))
-  seen
+  @sense(maze).map(sighting => (sighting.cell, sighting.side, sighting.is_wall))
 }
 
 // Rolls each wheel the distance, forward if its sign is 1 and backward if it's -1.

@@ -10,11 +10,11 @@ test "no planner can crash the body" (recipe: Recipe, acceleration: Acceleration
   var body = Body.new(maze.start, acceleration, 90 + 10 * Int(range))
   var rng = random.new(recipe.seed)
   for _ in 0..1000 {
-    body.sense(maze, seen => {
+    for seen in body.sense(maze) {
       if maze.grid.edge(seen.cell, seen.side) is some(edge) {
         _ = map.record(edge.slot, seen.is_wall)
       }
-    })
+    }
 
     whim = rng.below(12)
     if whim < 8 {

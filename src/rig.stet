@@ -34,6 +34,10 @@ pub fn Rig.tick(edit self) -> Step fails Crash {
   // The body never hits a wall, skids, swerves or turns off center.
   claim succeeds
 
+  // It always gets nearer to the end of the trial.
+  claim terminates
+  claim @robot.is_over() or @robot.work_left() < (old @robot).work_left()
+
   // The map learns only of walls and gaps that a beam falls on.
   claim learns_by_sight(old @robot.map, @robot.map, old @body, @maze)
 
@@ -82,15 +86,27 @@ fn look(body: Body, maze: Maze, edit robot: Robot) {
   proved require is_true_map(robot.map, maze)
   claim is_true_map(robot.map, maze)
   claim learns_by_sight(old robot.map, robot.map, body, maze)
+  claim robot.work_left() <= (old robot).work_left() and robot.stage() == (old robot).stage()
+
+  // From the middle of a cell, even the shortest beam shows whether the way ahead is open.
+  claim if robot.is_exploring() and body.offset == 0 and body.turned == 0 {
+    robot.map.knows(body.cell, body.heading)
+  }
+
   claim robot.start == old robot.start
     and robot.goals == old robot.goals
     and robot.pilot == old robot.pilot
 
-  body.sense(maze, sighting => {
+  for at, sighting in body.sense(maze) {
+    invariant if at > 0 and robot.is_exploring() and body.offset == 0 and body.turned == 0 {
+      robot.map.knows(body.cell, body.heading)
+    }
+
     invariant learns_by_sight(old robot.map, robot.map, body, maze)
+    invariant robot.work_left() <= (old robot).work_left() and robot.stage() == (old robot).stage()
 
     robot.see(sighting)
-  })
+  }
 }
 
 pub spec fn learns_by_sight(before: WallMap, after: WallMap, body: Body, maze: Maze) -> Bool {

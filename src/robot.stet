@@ -155,7 +155,8 @@ pub fn Robot.tick(edit self) -> Step {
     <= result.repairs
     <= @allowance
 
-  // It always gets nearer to the end of the trial.
+  // It always gets nearer to the end of the trial, and stays there.
+  claim if (old self).is_over() { @stage() == (old self).stage() }
   claim (old self).is_over()
     or (old self).needs_a_sighting()
     or @work_left() < (old self).work_left()

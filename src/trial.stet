@@ -23,6 +23,8 @@ pub data Lap {
 pub data Trial { laps: List<Lap>, robot: Robot, body: Body }
 
 pub fn run(maze: Maze, settings: Settings) -> Trial {
+  claim terminates
+
   // The robot's map is never wrong.
   claim is_true_map(result.robot.map, maze)
 
@@ -35,10 +37,26 @@ pub fn run(maze: Maze, settings: Settings) -> Trial {
 
   var rig = Rig.new(maze, settings), laps = List<Lap>(), now = 0
   loop {
+    spec work = rig.robot.work_left()
+    spec thinking = work.2
+    spec steering = work.3
+
+    decreases (
+      work.0,
+      work.1,
+      thinking.0,
+      thinking.1,
+      thinking.2,
+      steering.0,
+      steering.1,
+      steering.2,
+      work.4,
+    )
+
     from = rig.body.cell
     step = rig.tick() catch crash { panic("the robot crashed: {crash.message}") }
     stage = rig.robot.stage()
-    if stage is :finished | :gave_up {
+    if rig.robot.is_over() {
       proof ends_rightly(rig)
       return Trial { laps, robot: rig.robot, body: rig.body }
     }
