@@ -33,6 +33,7 @@ pub fn Rig.new(maze: Maze, settings: Settings) -> Rig {
 pub fn Rig.tick(edit self) -> Step fails Crash {
   // The body never hits a wall, skids, swerves or turns off center.
   claim succeeds
+  claim never panics
 
   // It always gets nearer to the end of the trial.
   claim terminates

@@ -37,7 +37,9 @@ pub type Robot {
   claim if @task is :seeking(flood) { flood.is_sound(@map, @goals) }
   claim if @task is :returning(flood) { flood.is_sound(@map, CellSet.of(@start)) }
   claim if @task is :racing(route, leg) {
-    route.is_sound(@map, @goals) and leg.is_clear(@map, @pilot.stop)
+    route.is_sound(@map, @goals)
+      and route.acceleration == @pilot.drive.acceleration
+      and leg.is_clear(@map, @pilot.stop)
   }
 
   // It always knows a way home, and once it has been to a goal, it always knows a way to one.

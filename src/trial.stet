@@ -23,7 +23,9 @@ pub data Lap {
 pub data Trial { laps: List<Lap>, robot: Robot, body: Body }
 
 pub fn run(maze: Maze, settings: Settings) -> Trial {
+  // Every trial ends. Only the onlooker's 64-bit tallies aren't proved to be safe from overflow.
   claim terminates
+  claim never panics except [Lap.record]
 
   // The robot's map is never wrong.
   claim is_true_map(result.robot.map, maze)
@@ -35,7 +37,7 @@ pub fn run(maze: Maze, settings: Settings) -> Trial {
   claim result.robot.stage() == if maze.has_no_solution() { Stage.gave_up } else { Stage.finished }
   claim if result.robot.stage() is :finished { result.body.is_parked_in(maze.goals) }
 
-  var rig = Rig.new(maze, settings), laps = List<Lap>(), now = 0
+  var rig = Rig.new(maze, settings), laps = List<Lap>()
   loop {
     spec work = rig.robot.work_left()
     spec thinking = work.2
@@ -61,9 +63,12 @@ pub fn run(maze: Maze, settings: Settings) -> Trial {
       return Trial { laps, robot: rig.robot, body: rig.body }
     }
 
-    if laps.last()?.stage != stage { laps.push(Lap { stage, start: now, end: now, path: [from] }) }
+    if laps.last()?.stage != stage {
+      now = laps.last()?.end else 0
+      laps.push(Lap { stage, start: now, end: now, path: [from] })
+    }
+
     laps[laps.size - 1].record(step, rig.body.cell)
-    now += 1
   }
 }
 
