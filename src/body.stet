@@ -58,16 +58,15 @@ pub spec fn Body.can_see(self, maze: Maze, cell: Cell, side: Heading) -> Bool {
 
 // Reads the beams to the front, left and right. Each reports the gaps that it passes and the wall
 // that stops it, as far as its range. They're no use in the middle of a turn.
-pub fn Body.sense(self, maze: Maze) -> List<Sighting> {
-  claim every sighting in result { @can_report(maze, sighting) }
+pub fn Body.sense(self, maze: Maze, edit sightings: List<Sighting>) {
+  claim every sighting in sightings { @can_report(maze, sighting) }
 
   // From the middle of a cell, even the shortest beam shows whether the way ahead is open.
-  claim if @turned == 0 and @offset == 0 { @begins_ahead(result) }
+  claim if @turned == 0 and @offset == 0 { @begins_ahead(sightings) }
 
-  var sightings = List<Sighting>()
-  if @turned != 0 { return sightings }
+  sightings.clear()
+  if @turned != 0 { return }
 
-  sightings.reserve(3 * max_side)
   for side in [@heading, @heading.left, @heading.right] {
     var cell = @cell, distance = if side == @heading { half_cell - @offset } else { half_cell }
     while distance.ceil_div(millimeter) <= @range {
@@ -89,8 +88,6 @@ pub fn Body.sense(self, maze: Maze) -> List<Sighting> {
       distance += cell_length
     }
   }
-
-  sightings
 }
 
 pub spec fn Body.can_report(self, maze: Maze, sighting: Sighting) -> Bool {

@@ -13,7 +13,9 @@ const hall = """
   """
 
 fn Body.sightings(self, maze: Maze) -> List<(Cell, Heading, Bool)> {
-  @sense(maze).map(sighting => (sighting.cell, sighting.side, sighting.is_wall))
+  var seen = List<Sighting>()
+  @sense(maze, edit seen)
+  seen.map(sighting => (sighting.cell, sighting.side, sighting.is_wall))
 }
 
 // Rolls each wheel the distance, forward if its sign is 1 and backward if it's -1.

@@ -2,15 +2,17 @@ import random
 import ./body { Body }
 import ./grid { Grid }
 import ./samples { Recipe }
+import ./wiring { Sighting }
 
 // However fickle or slow the planner is, the pilot keeps the body safe and knows where it stops.
 test "no planner can crash the body" (recipe: Recipe, acceleration: Acceleration, range: u8) {
   maze = recipe.build()
   var pilot = Pilot.new(maze.start, acceleration), map = WallMap.new(maze.grid)
   var body = Body.new(maze.start, acceleration, 90 + 10 * Int(range))
-  var rng = random.new(recipe.seed)
+  var rng = random.new(recipe.seed), sightings = List<Sighting>()
   for _ in 0..1000 {
-    for seen in body.sense(maze) {
+    body.sense(maze, edit sightings)
+    for seen in sightings {
       if maze.grid.edge(seen.cell, seen.side) is some(edge) {
         _ = map.record(edge.slot, seen.is_wall)
       }

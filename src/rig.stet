@@ -6,11 +6,16 @@ import ./pilot { Pilot, turn_length }
 import ./robot { Allowance, Robot, Step }
 import ./units { Acceleration, quarter_turn }
 import ./wall_map { WallMap }
-import ./wiring { Wheels }
+import ./wiring { Sighting, Wheels }
 
 pub data Settings { acceleration: Acceleration, range: SensorRange, allowance: Allowance }
 
-pub type Rig { pub readonly maze: Maze, pub readonly body: Body, pub readonly robot: Robot }
+pub type Rig {
+  pub readonly maze: Maze,
+  pub readonly body: Body,
+  pub readonly robot: Robot,
+  sightings: List<Sighting> = [],  // Refilled on each tick, and kept only to reuse its memory.
+}
   // The robot's map is never wrong.
   claim is_true_map(@robot.map, @maze)
 
@@ -42,7 +47,7 @@ pub fn Rig.tick(edit self) -> Step fails Crash {
   // The map learns only of walls and gaps that a beam falls on.
   claim learns_by_sight(old @robot.map, @robot.map, old @body, @maze)
 
-  look(@body, @maze, edit @robot)
+  look(@body, @maze, edit @sightings, edit @robot)
   step = @robot.tick()
   proof steering_keeps_course(@body, old @robot.pilot, @robot.pilot, @robot.map, @maze)
   obey(edit @body, @robot.pilot, @maze, step.wheels)
@@ -83,7 +88,7 @@ fn obey(edit body: Body, pilot: Pilot, maze: Maze, wheels: Wheels) fails Crash {
   body.roll(maze, wheels)
 }
 
-fn look(body: Body, maze: Maze, edit robot: Robot) {
+fn look(body: Body, maze: Maze, edit sightings: List<Sighting>, edit robot: Robot) {
   proved require is_true_map(robot.map, maze)
   claim is_true_map(robot.map, maze)
   claim learns_by_sight(old robot.map, robot.map, body, maze)
@@ -98,7 +103,8 @@ fn look(body: Body, maze: Maze, edit robot: Robot) {
     and robot.goals == old robot.goals
     and robot.pilot == old robot.pilot
 
-  for at, sighting in body.sense(maze) {
+  body.sense(maze, edit sightings)
+  for at, sighting in sightings {
     invariant if at > 0 and robot.is_exploring() and body.offset == 0 and body.turned == 0 {
       robot.map.knows(body.cell, body.heading)
     }
