@@ -20,7 +20,7 @@ pub table Crash     | message: Str {
 
 pub type Body {
   pub readonly acceleration: Acceleration,
-  range: SensorRange,
+  pub readonly range: SensorRange,
   pub readonly cell: Cell,
   pub readonly heading: Heading = :north,
   pub readonly wheels: Wheels = Wheels {},

@@ -25,9 +25,17 @@ pub type Rig {
   claim @body.acceleration == @robot.pilot.drive.acceleration
 
   claim @robot.start == @maze.start and @robot.goals == @maze.goals
-  claim every method { @maze == old @maze }
+  claim every method { @maze == old @maze and @settings() == (old self).settings() }
+
+pub spec fn Rig.settings(self) -> Settings {
+  Settings { acceleration: @body.acceleration, range: @body.range, allowance: @robot.allowance }
+}
 
 pub fn Rig.new(maze: Maze, settings: Settings) -> Rig {
+  claim result.maze == maze and result.settings() == settings
+  claim result.body.cell == maze.start and result.robot.stage() is :seeking
+  claim every slot: Slot { result.robot.map.at(slot) is :unknown }
+
   Rig {
     maze,
     body: Body.new(maze.start, settings.acceleration, settings.range),
@@ -83,7 +91,9 @@ fn obey(edit body: Body, pilot: Pilot, maze: Maze, wheels: Wheels) fails Crash {
   proved require (wheels.right - body.wheels.right).abs() <= body.acceleration
   proved require is_on_course(body, pilot, Int(pilot.drive.room) + pilot.drive.speed, maze)
   claim succeeds and is_on_course(body, pilot, pilot.drive.room, maze)
-  claim body.wheels == wheels and body.acceleration == old body.acceleration
+  claim body.wheels == wheels
+    and body.acceleration == old body.acceleration
+    and body.range == old body.range
 
   body.roll(maze, wheels)
 }
@@ -101,6 +111,7 @@ fn look(body: Body, maze: Maze, edit sightings: List<Sighting>, edit robot: Robo
 
   claim robot.start == old robot.start
     and robot.goals == old robot.goals
+    and robot.allowance == old robot.allowance
     and robot.pilot == old robot.pilot
 
   body.sense(maze, edit sightings)

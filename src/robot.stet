@@ -90,6 +90,16 @@ pub fn Robot.is_over(self) -> Bool { @task is :finished | :gave_up }
 
 pub spec fn Robot.is_exploring(self) -> Bool { @task is :seeking(_) | :returning(_) }
 
+// The stages come in order, and each ends at rest in the right place.
+pub spec fn Robot.may_move_on_to(self, next: Stage) -> Bool {
+  @pilot.is_at_rest() and match (@stage(), next) {
+    (:seeking, :returning) | (:racing, :finished) => @goals.has(@pilot.stop)
+    (:returning, :racing) => @pilot.stop == @start
+    (:seeking, :gave_up) => true
+    else => false
+  }
+}
+
 // Whether it's standing before a wall or gap that it has yet to be told of.
 pub spec fn Robot.needs_a_sighting(self) -> Bool {
   @is_exploring() and @pilot.is_at_rest() and not @map.knows(@pilot.stop, @pilot.heading)
@@ -157,8 +167,9 @@ pub fn Robot.tick(edit self) -> Step {
     <= result.repairs
     <= @allowance
 
-  // It always gets nearer to the end of the trial, and stays there.
-  claim if (old self).is_over() { @stage() == (old self).stage() }
+  claim @stage() == (old self).stage() or (old self).may_move_on_to(@stage())
+
+  // It always gets nearer to the end of the trial.
   claim (old self).is_over()
     or (old self).needs_a_sighting()
     or @work_left() < (old self).work_left()
@@ -186,7 +197,9 @@ fn Robot.start_next_task(edit self) {
   claim if (old self).has_further_to_go() or (old self).is_over() {
     self == old self
   } else {
-    @stages_left() < (old self).stages_left() and @plan() == @blank_plan()
+    @stages_left() < (old self).stages_left()
+      and @plan() == @blank_plan()
+      and (old self).may_move_on_to(@stage())
   }
 
   proof a_target_leads_to_itself(@map, @pilot.stop, @goals)
