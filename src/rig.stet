@@ -1,4 +1,6 @@
 // The body and the controller, wired together in a maze and run on one clock.
+part proofs/rig
+
 import ./body { Body, Crash, SensorRange }
 import ./grid { Cell, Heading, Slot, Walk, a_step_goes_along }
 import ./maze { Maze }
@@ -62,42 +64,7 @@ pub fn Rig.tick(edit self) -> Step fails Crash {
   step
 }
 
-// Whether rolling the wheels this far, in the pilot's present motion, leaves the body in the middle
-// of the pilot's stop and facing its heading, with no wall on the way.
-pub spec fn is_on_course(body: Body, pilot: Pilot, distance: Int, maze: Maze) -> Bool {
-  if pilot.motion is :straight {
-    return body.heading == pilot.heading and body.is_short_of(maze, pilot.stop, distance)
-  }
-
-  turned = pilot.motion.left * body.turned
-  body.cell == pilot.stop
-    and body.offset == 0
-    and 0 <= turned < quarter_turn
-    and turn_length(body.heading, pilot.heading, pilot.motion) == turned + distance
-}
-
-proof fn steering_keeps_course(body: Body, before: Pilot, after: Pilot, map: WallMap, maze: Maze) {
-  require is_true_map(map, maze), after.follows(before, map)
-  require is_on_course(body, before, before.drive.room, maze)
-  claim is_on_course(body, after, Int(after.drive.room) + after.drive.speed, maze)
-
-  known_exits_are_real(map, maze, before.stop, before.heading)
-  a_step_goes_along(maze.grid, before.stop, before.heading)
-}
-
-fn obey(edit body: Body, pilot: Pilot, maze: Maze, wheels: Wheels) fails Crash {
-  proved require wheels == pilot.wheels()
-  proved require (wheels.left - body.wheels.left).abs() <= body.acceleration
-  proved require (wheels.right - body.wheels.right).abs() <= body.acceleration
-  proved require is_on_course(body, pilot, Int(pilot.drive.room) + pilot.drive.speed, maze)
-  claim succeeds and is_on_course(body, pilot, pilot.drive.room, maze)
-  claim body.wheels == wheels
-    and body.acceleration == old body.acceleration
-    and body.range == old body.range
-
-  body.roll(maze, wheels)
-}
-
+// Tells the robot what the beams fall on.
 fn look(body: Body, maze: Maze, edit sightings: List<Sighting>, edit robot: Robot) {
   proved require is_true_map(robot.map, maze)
   claim is_true_map(robot.map, maze)
@@ -127,6 +94,35 @@ fn look(body: Body, maze: Maze, edit sightings: List<Sighting>, edit robot: Robo
   }
 }
 
+// Moves the body as the pilot asks.
+fn obey(edit body: Body, pilot: Pilot, maze: Maze, wheels: Wheels) fails Crash {
+  proved require wheels == pilot.wheels()
+  proved require (wheels.left - body.wheels.left).abs() <= body.acceleration
+  proved require (wheels.right - body.wheels.right).abs() <= body.acceleration
+  proved require is_on_course(body, pilot, Int(pilot.drive.room) + pilot.drive.speed, maze)
+  claim succeeds and is_on_course(body, pilot, pilot.drive.room, maze)
+  claim body.wheels == wheels
+    and body.acceleration == old body.acceleration
+    and body.range == old body.range
+
+  body.roll(maze, wheels)
+}
+
+// Whether rolling the wheels this far, in the pilot's present motion, leaves the body in the middle
+// of the pilot's stop and facing its heading, with no wall on the way.
+pub spec fn is_on_course(body: Body, pilot: Pilot, distance: Int, maze: Maze) -> Bool {
+  if pilot.motion is :straight {
+    return body.heading == pilot.heading and body.is_short_of(maze, pilot.stop, distance)
+  }
+
+  turned = pilot.motion.left * body.turned
+  body.cell == pilot.stop
+    and body.offset == 0
+    and 0 <= turned < quarter_turn
+    and turn_length(body.heading, pilot.heading, pilot.motion) == turned + distance
+}
+
+// Whether every change to the map is of a wall or gap that a beam falls on.
 pub spec fn learns_by_sight(before: WallMap, after: WallMap, body: Body, maze: Maze) -> Bool {
   every slot: Slot {
     after.at(slot) == before.at(slot) or any cell: Cell {
@@ -141,52 +137,5 @@ pub spec fn learns_by_sight(before: WallMap, after: WallMap, body: Body, maze: M
 pub spec fn is_true_map(map: WallMap, maze: Maze) -> Bool {
   map.grid == maze.grid and every slot: Slot {
     map.at(slot) is :unknown or (map.at(slot) is :closed) == maze.walls[slot]
-  }
-}
-
-// A passage that the robot knows to be open has no wall in the real maze.
-pub proof fn known_exits_are_real(map: WallMap, maze: Maze, cell: Cell, heading: Heading) {
-  require is_true_map(map, maze)
-  claim if map.known_exit(cell, heading) is some(next) { maze.exit(cell, heading) == next }
-}
-
-pub proof fn ends_rightly(rig: Rig) {
-  claim if rig.robot.stage() is :gave_up { rig.maze.has_no_solution() }
-  claim if rig.robot.stage() is :finished {
-    not rig.maze.has_no_solution() and rig.body.is_parked_in(rig.maze.goals)
-  }
-
-  prove every walk: Walk {
-    if rig.maze.end_of(rig.maze.start, walk.steps) is some(end) {
-      rig.robot.map.possible_end(rig.maze.start, walk.steps) == end
-    }
-  } by {
-    real_steps_are_possible(rig.robot.map, rig.maze, rig.maze.start, walk.steps)
-  }
-
-  prove every walk: Walk {
-    if rig.robot.map.known_end(rig.maze.start, walk.steps) is some(end) {
-      rig.maze.end_of(rig.maze.start, walk.steps) == end
-    }
-  } by {
-    known_steps_are_real(rig.robot.map, rig.maze, rig.maze.start, walk.steps)
-  }
-}
-
-proof fn real_steps_are_possible(map: WallMap, maze: Maze, from: Cell, steps: [Heading]) {
-  require is_true_map(map, maze)
-  claim if maze.end_of(from, steps) is some(end) { map.possible_end(from, steps) == end }
-
-  if steps.first() is some(heading) and maze.exit(from, heading) is some(next) {
-    real_steps_are_possible(map, maze, next, steps[1..])
-  }
-}
-
-proof fn known_steps_are_real(map: WallMap, maze: Maze, from: Cell, steps: [Heading]) {
-  require is_true_map(map, maze)
-  claim if map.known_end(from, steps) is some(end) { maze.end_of(from, steps) == end }
-
-  if steps.first() is some(heading) and map.known_exit(from, heading) is some(next) {
-    known_steps_are_real(map, maze, next, steps[1..])
   }
 }
