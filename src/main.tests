@@ -1,5 +1,8 @@
 // These tests run the real main on a simulated machine.
 import server/scenarios { CommandResult, run_command }
+import ./grid { Cell, Heading, column_of, row_of }
+import ./picture { cell_name }
+import ./samples { Build, Recipe, file_of, plain_distances }
 
 const small: Str = embed "../mazes/small.txt"
 const sealed: Str = embed "../mazes/sealed.txt"
@@ -40,6 +43,63 @@ test "a goal behind the robot takes a turn that isn't timed" with scenarios {
     expect outcome.stdout.ends_with(
       "Timed run: 1.20 s for 1 cell and 0 turns, at up to 0.30 m/s.\n"
     )
+  })
+}
+
+// Drives the legs in a part of the report through the real maze, from its start, and checks the
+// cell that each line names. Returns each cell that it leaves and its heading, and where it ends.
+fn retrace(maze: mazes.Maze, timeline: Str) -> (List<(Cell, Heading)>, Cell) {
+  var at = maze.start, steps = List<(Cell, Heading)>()
+  for line in timeline.lines() {
+    words = line.words().list()
+    is_entry = words.get(1) == "s"
+    if is_entry { expect words[2] == cell_name(at) }
+    if is_entry and words[3] != "drives" { continue }
+
+    for leg in words[if is_entry { 4 } else { 0 }..] {
+      heading = Heading.all["NESW".find(leg[0]) else panic("{leg} isn't a leg")]
+      for _ in 0..(leg[1..].to_int() else panic("{leg} isn't a leg")) {
+        steps.push((at, heading))
+        at = maze.exit(at, heading) else panic("{leg} goes through a wall")
+      }
+    }
+  }
+
+  (steps, at)
+}
+
+test "the report tells of drives that the maze allows, and ends as a plain search does" (
+  recipe: Recipe,
+  build: Build,
+) with scenarios {
+  maze = recipe.build()
+  if maze.goals.has(maze.start) { return }
+
+  Settings { acceleration, range, allowance } = build.settings()
+  accel = "{acceleration / 100}.{(acceleration % 100).zero_pad(2)}"
+  with_tool(() => {
+    outcome =
+      run_command("- --accel {accel} --range {range} --think {allowance}", input: file_of(maze))
+    sections = outcome.stdout.split_text("\n\n").list()
+    expect sections[0].contains(
+      "at {accel} m/s², senses {range} mm\nBrain   repairs {allowance} cell"
+    )
+
+    (_, end) = retrace(maze, sections[1].trim_prefix("EXPLORATION\n"))
+    if not plain_distances(maze.goals, (cell, side) => maze.exit(cell, side)).has(maze.start) {
+      expect outcome.exit_code == 1 and sections[4].starts_with("The goal is unreachable")
+      return
+    }
+
+    (race, finish) = retrace(maze, sections[4].trim_prefix("TIMED RUN\n"))
+    expect outcome.exit_code == 0 and end == maze.start and maze.goals.has(finish)
+    expect sections[6].contains(" for {race.size} cell")
+
+    drawing = sections[5].lines()
+    for (cell, heading) in race[1..] {
+      line = drawing[2 * (maze.grid.height - row_of(cell)) - 1]
+      expect line[5 + 4 * column_of(cell)] == "^>v<"[Int(heading)]
+    }
   })
 }
 

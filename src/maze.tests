@@ -1,3 +1,5 @@
+import ./samples { Recipe, cells_of, file_of }
+
 const bend = "o---o---o\n| G     |\no---o   o\n| S     |\no---o---o\n"
 
 test "reads the walls, the start and the goal" {
@@ -8,6 +10,17 @@ test "reads the walls, the start and the goal" {
     == [none, cell_at(1, 0), none, none]
   expect Heading.all.map(heading => maze.exit(cell_at(1, 1), heading))
     == [none, none, cell_at(1, 0), cell_at(0, 1)]
+}
+
+test "any maze that's written out reads back the same" (recipe: Recipe) {
+  maze = recipe.build()
+  if maze.goals.has(maze.start) { return }
+
+  parsed = parse(file_of(maze))
+  expect parsed.grid == maze.grid and parsed.start == maze.start and parsed.goals == maze.goals
+  for cell in cells_of(maze.grid) {
+    for side in Heading.all { expect parsed.exit(cell, side) == maze.exit(cell, side) }
+  }
 }
 
 test "posts may be plus signs, and space at the ends of lines is ignored" {

@@ -37,6 +37,26 @@ pub fn Recipe.build(self) -> Maze {
   Maze { grid: @grid, walls, start: cells[0], goals }
 }
 
+// Writes a maze file. It can't show a start that's also a goal.
+pub fn file_of(maze: Maze) -> Text {
+  var text = "o{"---o".repeat(maze.grid.width)}\n"
+  for row in reverse 0..Int(maze.grid.height) {
+    var cells = "|", posts = "o"
+    for column in 0..Int(maze.grid.width) {
+      cell = cell_at(column, row)
+      cells.add(
+        if cell == maze.start { " S " } else if maze.goals.has(cell) { " G " } else { "   " }
+      )
+      cells.add(if maze.exit(cell, :east) is none { "|" } else { " " })
+      posts.add(if maze.exit(cell, :south) is none { "---o" } else { "   o" })
+    }
+
+    text.add("{cells}\n{posts}\n")
+  }
+
+  text
+}
+
 // Generated settings are mostly huge or tiny, so these keep to the range where they matter.
 pub data Build { acceleration: Acceleration, range: u8, allowance: u8 }
 
