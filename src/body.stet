@@ -132,7 +132,6 @@ fn Body.advance(edit self, maze: Maze, distance: Int) fails Crash {
     invariant @offset > -half_cell or @offset == old @offset + distance
     invariant maze.is_clear(old @cell, @cell, @heading)
 
-    proof a_step_goes_along(maze.grid, @cell, @heading)
     next = maze.exit(@cell, @heading) else fail :hit_wall
     if @offset <= half_cell { break }
     @cell = next
@@ -155,7 +154,6 @@ fn Body.turn(edit self, clockwise: Int) fails Crash {
   while @turned.abs() >= quarter_turn {
     invariant @turned + quarters * quarter_turn == total
     invariant if total >= 0 { @turned >= 0 } else { @turned <= 0 }
-    invariant Int(@heading) == (Int(old @heading) + quarters).floor_mod(4)
 
     spec quarters += @turned.sign()
     @heading = if @turned > 0 { @heading.right } else { @heading.left }

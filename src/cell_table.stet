@@ -33,8 +33,6 @@ pub proof fn changes_add_up(first: CellTable, second: CellTable, third: CellTabl
 pub proof fn one_change(before: CellTable, after: CellTable, cell: Cell) {
   require every other: Cell { other == cell or after[other] == before[other] }
   claim changed_cells(before, after) <= 1
-
-  count_differs_at(range_list(0, max_cells), cell, at => before[at] != after[at], _ => false)
 }
 
 pub spec fn cells_below(numbers: CellTable, level: Int) -> Int {
@@ -59,6 +57,4 @@ pub spec fn total(numbers: CellTable) -> Int {
 pub proof fn total_falls(before: CellTable, after: CellTable, cell: Cell) {
   require every other: Cell { other == cell or after[other] == before[other] }
   claim total(after) - after[cell] == total(before) - before[cell]
-
-  prove after[..] == before[..].with_item_at(cell, after[cell])
 }

@@ -42,6 +42,8 @@ pub fn Drive.tick(edit self) {
   while safe < limit {
     // Full braking is safe to begin with, and `safe` only rises to a speed that's been checked.
     invariant braking_distance(safe, @acceleration) <= @room
+
+    // While there's any room, creeping on is never ruled out.
     invariant @room == 0 or limit > 0
 
     speed = (safe + limit + 1) / 2

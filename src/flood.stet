@@ -9,11 +9,10 @@ part proofs/flood
 
 import ./cell_set { CellSet }
 import ./cell_table {
-  CellTable, blank_table, cells_below, changed_cells, more_are_below, total, total_falls,
-  one_change, unreached,
+  CellTable, blank_table, cells_below, changed_cells, more_are_below, one_change, total, unreached,
 }
 import ./counting { count_cells, fewer_cells }
-import ./grid { Cell, Heading, Walk, max_cells, slots_are_distinct }
+import ./grid { Cell, Heading, Walk, max_cells }
 import ./wall_map { WallMap, exits_go_both_ways, known_steps_are_possible }
 import ./wiring { Sighting }
 
@@ -88,7 +87,6 @@ pub fn Flood.record(edit self, edit map: WallMap, sighting: Sighting) {
   cell = sighting.cell
   edge = map.grid.edge(cell, sighting.side) else return
   is_news = map.record(edge.slot, sighting.is_wall)
-  proof slots_are_distinct(map.grid, cell, sighting.side)
   if not (is_news and sighting.is_wall) { return }
 
   if @distances[edge.to] < @distances[cell] < dry { @doubted.add(cell) }

@@ -59,19 +59,6 @@ pub proof fn edges_are_shared(grid: Grid, cell: Cell, heading: Heading) {
   }
 }
 
-// No other two cells mean that wall.
-pub proof fn slots_are_distinct(grid: Grid, cell: Cell, heading: Heading) {
-  claim every other: Cell {
-    every side: Heading {
-      if grid.edge(cell, heading) is some(edge)
-          and grid.edge(other, side) is some(same)
-          and same.slot == edge.slot {
-        (other == cell and same.to == edge.to) or (other == edge.to and same.to == cell)
-      }
-    }
-  }
-}
-
 // How far a cell is in the direction of a heading. It goes up by one with each step that way.
 pub spec fn along(cell: Cell, heading: Heading) -> Int {
   opaque
@@ -139,13 +126,6 @@ pub proof fn a_step_goes_along(grid: Grid, cell: Cell, heading: Heading) {
 pub proof fn ahead_is_along(from: Cell, to: Cell, heading: Heading) {
   require lane(from, heading) == lane(to, heading)
   claim ahead(from, heading, cells_ahead(from, to, heading)) == to
-}
-
-pub proof fn back_is_opposite(heading: Heading) {
-  claim every cell: Cell {
-    lane(cell, heading.back) == lane(cell, heading)
-      and along(cell, heading.back) == max_side - 1 - along(cell, heading)
-  }
 }
 
 pub proof fn places_are_distinct(one: Cell, other: Cell, heading: Heading) {

@@ -87,9 +87,6 @@ fn look(body: Body, maze: Maze, edit sightings: List<Sighting>, edit robot: Robo
       robot.map.knows(body.cell, body.heading)
     }
 
-    invariant learns_by_sight(old robot.map, robot.map, body, maze)
-    invariant robot.work_left() <= (old robot).work_left() and robot.stage() == (old robot).stage()
-
     robot.see(sighting)
   }
 }

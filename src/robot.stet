@@ -231,7 +231,6 @@ fn Robot.think(edit self) -> Int {
 
   var repairs = 0
   while repairs < @allowance {
-    invariant changed_cells((old self).plan(), @plan()) <= repairs
     invariant if repairs == 0 {
       self == old self
     } else {

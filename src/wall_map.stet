@@ -4,8 +4,7 @@ part proofs/wall_map
 import ./cell_set { CellSet }
 import ./counting { fewer }
 import ./grid {
-  Cell, Grid, Heading, Slot, Walk, a_step_goes_along, back_is_opposite, cells_ahead,
-  edges_are_shared, is_straight, max_slots,
+  Cell, Grid, Heading, Slot, Walk, a_step_goes_along, cells_ahead, is_straight, max_slots,
 }
 import ./wiring { Sighting }
 

@@ -118,8 +118,6 @@ proof fn review_is_progress(before: Flood, after: Flood, map: WallMap, cell: Cel
 
   claim after.work_left(map) < before.work_left(map)
 
-  unfold after.work_left(map)
-  unfold before.work_left(map)
   fewer_cells(other => after.distances[other] != dry, other => before.distances[other] != dry, cell)
   if before.distances[cell] == after.distances[cell] {
     fewer_cells(other => after.doubted.has(other), other => before.doubted.has(other), cell)
@@ -145,9 +143,6 @@ proof fn spread_is_progress(before: Flood, after: Flood, map: WallMap, cell: Cel
 
   claim after.work_left(map) < before.work_left(map)
 
-  unfold after.work_left(map)
-  unfold before.work_left(map)
-  total_falls(before.distances, after.distances, cell)
   if after.distances[cell] == before.distances[cell] {
     fewer_cells(
       other => after.is_only_handing_on(map, other),

@@ -6,6 +6,7 @@ proof fn steering_keeps_course(body: Body, before: Pilot, after: Pilot, map: Wal
   require is_on_course(body, before, before.drive.room, maze)
   claim is_on_course(body, after, Int(after.drive.room) + after.drive.speed, maze)
 
+  // A new stop is one cell further on, through a gap that's really there.
   known_exits_are_real(map, maze, before.stop, before.heading)
   a_step_goes_along(maze.grid, before.stop, before.heading)
 }

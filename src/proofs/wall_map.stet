@@ -18,9 +18,7 @@ pub proof fn straights_go_both_ways(map: WallMap, from: Cell, to: Cell, heading:
   claim cells_ahead(to, from, heading.back) == cells_ahead(from, to, heading)
   decreases cells_ahead(from, to, heading)
 
-  back_is_opposite(heading)
   a_step_goes_along(map.grid, from, heading)
-  edges_are_shared(map.grid, from, heading)
   if from != to and map.known_exit(from, heading) is some(next) {
     straights_go_both_ways(map, next, to, heading)
   }
@@ -28,8 +26,6 @@ pub proof fn straights_go_both_ways(map: WallMap, from: Cell, to: Cell, heading:
 
 pub proof fn a_target_leads_to_itself(map: WallMap, cell: Cell, targets: CellSet) {
   claim if targets.has(cell) { map.leads_to(cell, targets) }
-
-  prove map.known_end(cell, Walk { steps: [] }.steps) == cell
 }
 
 // After a step through a known passage, the robot can go back and take the way that it had before.
@@ -44,7 +40,6 @@ pub proof fn a_step_keeps_the_way(
     map.leads_to(to, targets)
   }
 
-  edges_are_shared(map.grid, from, heading)
   prove every walk: Walk {
     if map.known_exit(from, heading) == to
         and map.known_end(from, walk.steps) is some(end)
