@@ -21,7 +21,7 @@
 - The sensors see along the rows and columns until a wall stops them, and see nothing in the middle of a turn.
 - While exploring, it treats an unseen wall as a gap and heads for the fewest cells. In a tie it prefers straight on, then right, then left.
 - A plan is ready when no cell is waiting for repair. Until then the robot finishes what it has committed to, and waits. A pause is time spent standing still for that reason.
-- The allowance pays for repairs, both in exploring and in planning the race. Recording a sighting, reading the next move from a finished plan and clearing the table for a new plan are free.
+- The allowance pays for repairs, both in exploring and in planning the race. A repair changes one cell's distance or time at most, and counts even if it changes nothing. Recording a sighting, reading the next move from a finished plan and clearing the table for a new plan are free.
 - It reaches the goal by stopping in the middle of any G cell.
 - The stopwatch runs from its first forward movement to that stop, so planning and lining up aren't timed. It records no new walls after exploring ends.
 - The memory figure is all that the controller keeps from tick to tick. It leaves out the call stack, the simulated body and the report.

@@ -39,18 +39,22 @@ The exit code is 0 after a timed run, 1 if the goal is unreachable (try mazes/se
 On each tick, src/rig.stet passes what the body senses to the controller, and the controller's wheel speeds back to the body. The controller, in src/robot.stet, never gets the maze. Its planner (flood.stet while exploring, route.stet for the race) points the way only when its plan is ready. The pilot commits to one known passage at a time, and the drive always keeps room to stop in the last of them. So a late plan just means that the robot brakes and waits.
 
 ## What's proved
-For every maze and every setting:
-- The robot's map changes only by what a sensor reports, and at the end of a trial everything on it is true of the maze.
-- If the robot gives up, no route leads from the start to a goal.
-- While exploring or racing, it commits only to passages that it knows are open. On a true map, those have no wall.
-- The drive can always stop within the distance that it's been given, and its speed never changes by more than the acceleration.
-- The planner takes at most the allowed number of repair steps in a tick, and the controller doesn't allocate as it senses or ticks.
+These hold for every maze and every setting, from when the maze has been read until the report is written. The claims on `trial.run`, `Rig` and `Robot` state most of them, and the longer arguments are in src/proofs/.
+- **Every trial ends, with the right answer.** The robot gives up exactly when no route leads from the start to a goal. Otherwise it goes to a goal, comes back to the start, races, and stops in the middle of a goal.
+- **It brakes in time.** The body never hits a wall, skids or turns off center, however late the plan is. The room in which the drive can stop is always exactly what's left of the turn, or the body's distance to the middle of the last cell that the pilot committed to. It grows only by one cell or one turn at a time.
+- **It drives only through passages that it knows are open,** both while exploring and in the race.
+- **Its map is never wrong.** It starts with no inner walls known, and learns only of a wall or gap that a beam falls on, within range and with no wall in between.
+- **It keeps to its allowance.** A tick changes the planner's number for no more cells than `--think` allows, apart from clearing the table when a stage begins. This counts cells, and not processor time.
+- **A finished plan is the best on its map.** While exploring, it gives the fewest steps, with unseen walls taken as gaps. For the race, it gives the least time through known passages, where each leg costs a quarter turn and a straight. That those costs are the body's real times, and that the race keeps to the quickest plan, is only tested.
+- **Nothing in the body or the controller panics or overflows,** and the controller doesn't allocate as it senses or ticks.
+
+The proofs are about the simulated body in src/body.stet, whose sensors and wheels are exact. They take the meaning of a wall and a neighbor from `Maze.exit` and `Grid.edge`, which the code uses too and tests check.
 
 ## What's checked as it runs
-The body is simulated separately from the controller. On every tick it checks that it hasn't hit a wall, turned off center or exceeded either wheel's acceleration, and the program panics if it has. That the body stops where the controller expects is covered by this and by tests, not by a proof.
+The body still checks each tick for a crash, though none can happen. The tallies of ticks and repairs are checked for overflow, and so is the arithmetic that reads the maze and writes the report.
 
 ## What's only tested
-- A trial ends, and the robot reaches any goal that can be reached.
-- The repaired distances equal a plain search's, and the timed run is as quick as a plain search's best through the known passages.
-- Changing the walls that it never sensed changes nothing that it does.
-- The sensors' range, the 792 bytes, reading the maze file and writing the report.
+- The timed run takes as long as a plain search's best through the known passages, and a move takes as long as Newton's laws say, to a tick or two.
+- The map has every wall that a beam has reached while exploring, and changing all the others changes nothing that the robot does. The test works out the beams from the wheels alone.
+- The robot takes 792 bytes, with two bits for each wall.
+- Reading the maze file and the options, the record of laps and pauses, the report and the exit codes.
