@@ -11,3 +11,14 @@ code=0
 "$PROGRAM" "$(dirname "$0")/../mazes/small.txt" > /dev/full 2> errors || code=$?
 [ $code = 3 ]
 grep -q '^mouse: the output is incomplete' errors
+
+# The maze is held back until the reader has closed its end of the pipe.
+mkfifo maze report
+"$PROGRAM" - > report < maze 2> errors &
+: < report
+cat "$(dirname "$0")/../mazes/small.txt" > maze
+code=0
+wait $! || code=$?
+echo "a closed pipe exits with $code"
+[ $code = 3 ]
+grep -q '^mouse: the output is incomplete' errors
