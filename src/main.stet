@@ -50,7 +50,7 @@ fn main() -> u8 {
   }
 
   outcome = trial.run(maze, settings)
-  io.with_stdout(add => add(report.write(maze, settings, outcome))) catch e {
+  io.write_stdout(report.write(maze, settings, outcome)) catch e {
     return io.report(exit_output_lost, "mouse: the output is incomplete: {e}")
   }
 
