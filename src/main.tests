@@ -1,5 +1,5 @@
 // These tests run the real main on a simulated machine.
-import server/scenarios { CommandResult, run_command }
+import server/scenarios { CommandResult, run_command, write_file }
 import ./grid { Cell, Heading, column_of, row_of }
 import ./picture { cell_name }
 import ./samples { Build, Recipe, file_of, plain_distances }
@@ -118,5 +118,17 @@ test "bad input exits with 2" with scenarios {
       == refusal("--accel must be 0.5 to 50 (see --help)")
     expect run_command("small --range 89") == refusal("--range must be at least 90 (see --help)")
     expect run_command("small --think 0") == refusal("--think must be at least 1 (see --help)")
+  })
+}
+
+test "input over a megabyte is refused, from a file or standard input" with scenarios {
+  with_tool(() => {
+    padded = small.pad_end(1 << 20, '\n')
+    expect run_command("- --accel 20 --think 1", input: padded).stdout == small_report
+
+    too_large = refusal("the input is over a megabyte, which is too large for a maze")
+    write_file("large", padded + "\n")
+    expect run_command("large") == too_large
+    expect run_command("-", input: padded + "\n") == too_large
   })
 }
