@@ -31,7 +31,7 @@ It prints a timeline of drives and pauses, the map that the robot made, and the 
 
     Timed run: 0.82 s for 7 cells and 1 turn, at up to 3.78 m/s.
 
-A maze is a text file like those in mazes/, or `-` for standard input. It has up to 16 x 16 cells, a closed outer wall, one `S` and at least one `G`. Posts are `o` or `+`.
+A maze is a text file like those in mazes/, or `-` for standard input. It has up to 16 x 16 cells, a closed outer wall, one `S` and at least one `G`. Posts are `o` or `+`. Input over a megabyte is refused.
 
 The exit code is 0 after a timed run, 1 if the goal is unreachable (try mazes/sealed.txt), 2 for a bad maze or option, and 3 if the output is lost.
 

@@ -13,6 +13,9 @@ const exit_unreachable: u8 = 1
 const exit_bad_input: u8 = 2
 const exit_output_lost: u8 = 3
 
+// The largest maze takes about 2 KB, so this leaves ample room for space at the ends of lines.
+const max_input_bytes = 1 << 20
+
 // The same range as units.Acceleration, in m/s².
 type Hundredths = Decimal(2)
 type MetricAcceleration = Hundredths where 0.5 <= it <= 50
@@ -30,13 +33,17 @@ Options is cli.Cli {
 }
 
 fn read_maze(file: cli.FileOrDash) -> mazes.Maze {
-  mazes.parse(io.reader_or_stdin(file.path()).read_all().utf8_lossy())
+  mazes.parse(io.reader_or_stdin(file.path()).read_all(max_input_bytes).utf8_lossy())
 }
 
 fn main() -> u8 {
   options = cli.read<Options>("mouse") catch e { return cli.report(e) }
   maze = read_maze(options.maze) catch e {
     return match e {
+      io.Error { reason: :too_large, .. } => io.report(
+        exit_bad_input,
+        "mouse: the input is over a megabyte, which is too large for a maze",
+      )
       io.Error(problem) => io.report(exit_bad_input, "mouse: {problem}")
       mazes.BadMaze(problem) =>
         io.report(exit_bad_input, "mouse: {system.unquoted_line(problem.text())}")
