@@ -46,6 +46,15 @@ test "a mistake is reported with its place" {
   expect parse(bend.replace("G", " ")) fails BadMaze { problem: :no_goal, place: none }
 }
 
+test "a line of the right length isn't blamed for its length" {
+  expect parse(bend.replace("S     |", "S      ")) fails BadMaze {
+    problem: :open_outer_wall,
+    place: (4, 9),
+  }
+
+  expect parse(bend.replace("G", "é")) fails BadMaze { problem: :bad_mark, place: (2, 2) }
+}
+
 fn empty_room(width: Size, height: Size) -> Text {
   outer = "o{"---o".repeat(width)}\n"
   row = "|{"    ".repeat(width - 1)}   |\no{"   o".repeat(width)}\n"
