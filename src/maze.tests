@@ -67,6 +67,23 @@ test "16 cells a side is the most" {
   expect parse(empty_room(16, 17)) fails BadMaze { problem: :bad_height, .. }
 }
 
+test "a wrong character is reported at the post, wall or cell that it's in" {
+  (y, x) = (each(0..5), each(0..9))
+  is_outer = y is 0 | 4 or x is 0 | 8
+  wrong = each("?", "é", "─", "🐭", "\t", " ")
+  if wrong == " " and not is_outer { return }
+
+  // The top wall sets the width, so without its last post the whole of it is at fault.
+  column = if (y, x) == (0, 8) and wrong.is_blank() { 1 } else { x - x % 4 + min(x % 4, 1) + 1 }
+  at = 10 * y + x
+  _ = parse("{bend[..at]}{wrong}{bend[at + 1..]}") catch e {
+    expect e.place == (y + 1, column) and e.problem != :bad_length
+    return
+  }
+
+  panic("the maze was accepted")
+}
+
 test "a stray character anywhere is refused" {
   at = each(0..bend.size)
   expect parse("{bend[..at]}{each("?", "é")}{bend[at + 1..]}") fails BadMaze { .. }
