@@ -57,12 +57,16 @@ BadMaze is Shown {
   }
 }
 
+// A byte for each character, so that an index is a column. Any that isn't ASCII becomes a '?'.
+type Line = List<u8>
+
 pub fn parse(text: Str) -> Maze fails BadMaze {
-  lines = text.trim_end().lines().map(line => line.trim_end().bytes)
+  lines = lines_of(text)
   grid = measure(lines)
   (width, height) = (Int(grid.width), Int(grid.height))
   for y, line in lines {
-    if line.size != 4 * width + 1 { fail bad(:bad_length, y, 0) }
+    // Space may follow the east wall, or be a gap in it.
+    if not (line.trim_end().size <= 4 * width + 1 <= line.size) { fail bad(:bad_length, y, 0) }
   }
 
   var walls = [false; max_slots], start: Cell? = none, goals = CellSet.new()
@@ -90,10 +94,18 @@ pub fn parse(text: Str) -> Maze fails BadMaze {
   Maze { grid, walls, start: start else fail BadMaze { problem: :no_start }, goals }
 }
 
-fn measure(lines: [[u8]]) -> Grid fails BadMaze {
+// Returns the lines up to the last that isn't blank.
+fn lines_of(text: Str) -> List<Line> {
+  var lines = text.lines()
+  while lines.last()?.is_blank() == true { _ = lines.pop() }
+  lines.map(line => line.char_list()
+    .map(char => if Int(char) < 128 { u8(Int(char)) } else { u8('?') }))
+}
+
+fn measure(lines: [Line]) -> Grid fails BadMaze {
   claim if succeeds { lines.size == 2 * result.height + 1 }
 
-  top = lines.first() else fail bad(:bad_width, 0, 0)
+  top = lines.first()?.trim_end() else fail bad(:bad_width, 0, 0)
   if top.size % 4 != 1 { fail bad(:bad_width, 0, 0) }
   width = Side.of(top.size / 4) else fail bad(:bad_width, 0, 0)
   if lines.size % 2 != 1 { fail BadMaze { problem: :bad_height } }
@@ -102,14 +114,14 @@ fn measure(lines: [[u8]]) -> Grid fails BadMaze {
 }
 
 // Checks the four corners of the cell whose middle is at byte x of line y.
-fn check_posts(lines: [[u8]], y: Int, x: Int) fails BadMaze {
+fn check_posts(lines: [Line], y: Int, x: Int) fails BadMaze {
   for (line, at) in [(y - 1, x - 2), (y - 1, x + 2), (y + 1, x - 2), (y + 1, x + 2)] {
     if lines[line][at] is not 'o' | '+' { fail bad(:bad_post, line, at) }
   }
 }
 
 // Returns whether a wall is drawn on one side of the cell whose middle is at byte x of line y.
-fn read_wall(lines: [[u8]], y: Int, x: Int, side: Heading, is_outer: Bool) -> Bool fails BadMaze {
+fn read_wall(lines: [Line], y: Int, x: Int, side: Heading, is_outer: Bool) -> Bool fails BadMaze {
   (line, at, wall) = match side {
     :north => (y - 1, x - 1, "---")
     :east => (y, x + 2, "|")
