@@ -57,6 +57,13 @@ pub fn Rig.tick(edit self) -> Step fails Crash {
   // The map learns only of walls and gaps that a beam falls on.
   claim learns_by_sight(old @robot.map, @robot.map, old @body, @maze)
 
+  // The controller gets one turn, and one allowance, for each tick of the clock.
+  claim Robot.tick.calls.size <= 1
+  claim succeeds and @robot.cells_changed_since(old @robot) <= result.repairs <= @robot.allowance
+
+  // The step that's reported is the one that the body took.
+  claim succeeds and result.wheels == @body.wheels
+
   look(@body, @maze, edit @sightings, edit @robot)
   step = @robot.tick()
   proof steering_keeps_course(@body, old @robot.pilot, @robot.pilot, @robot.map, @maze)
@@ -70,6 +77,7 @@ fn look(body: Body, maze: Maze, edit sightings: List<Sighting>, edit robot: Robo
   claim is_true_map(robot.map, maze)
   claim learns_by_sight(old robot.map, robot.map, body, maze)
   claim robot.work_left() <= (old robot).work_left() and robot.stage() == (old robot).stage()
+  claim robot.plan() == (old robot).plan()
 
   // From the middle of a cell, even the shortest beam shows whether the way ahead is open.
   claim if robot.is_exploring() and body.offset == 0 and body.turned == 0 {

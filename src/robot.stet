@@ -119,6 +119,11 @@ pub spec fn Robot.blank_plan(self) -> CellTable {
   blank_table(if @task is :returning(_) { CellSet.of(@start) } else { @goals })
 }
 
+// How many cells of the plan have changed, apart from clearing it for a new stage.
+pub spec fn Robot.cells_changed_since(self, before: Robot) -> Int {
+  changed_cells(if @stage() == before.stage() { before.plan() } else { @blank_plan() }, @plan())
+}
+
 pub fn Robot.see(edit self, sighting: Sighting) {
   // The map learns what was sighted and nothing else.
   claim @map.grid == old @map.grid
@@ -160,12 +165,7 @@ pub fn Robot.tick(edit self) -> Step {
   claim result.wheels.left.abs() == result.wheels.right.abs() == @pilot.drive.speed
 
   // No more cells of the plan change than it says it repaired, which is no more than it's allowed.
-  claim changed_cells(
-    if @stage() == (old self).stage() { (old self).plan() } else { @blank_plan() },
-    @plan(),
-  )
-    <= result.repairs
-    <= @allowance
+  claim @cells_changed_since(old self) <= result.repairs <= @allowance
 
   claim @stage() == (old self).stage() or (old self).may_move_on_to(@stage())
 

@@ -27,6 +27,11 @@ pub fn run(maze: Maze, settings: Settings) -> Trial {
   claim terminates
   claim never panics except [Lap.record]
 
+  // It's run with the robot that was asked for.
+  claim result.body.acceleration == settings.acceleration
+    and result.body.range == settings.range
+    and result.robot.allowance == settings.allowance
+
   // The robot's map is never wrong.
   claim is_true_map(result.robot.map, maze)
 
