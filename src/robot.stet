@@ -124,6 +124,21 @@ pub spec fn Robot.cells_changed_since(self, before: Robot) -> Int {
   changed_cells(if @stage() == before.stage() { before.plan() } else { @blank_plan() }, @plan())
 }
 
+// Where the race's present straight ends. Between straights, that's the pilot's stop.
+spec fn Robot.leg_end(self) -> Cell {
+  if @task is :racing(_, leg) { leg.end(@pilot.stop) } else { @pilot.stop }
+}
+
+// In a race, it has the same straight as before. Or else it has come to the end of that one, and
+// the next begins a quickest route from there.
+pub spec fn Robot.keeps_to_best_route(self, before: Robot) -> Bool {
+  if @task is :racing(route, leg) and @leg_end() != before.leg_end() {
+    before.pilot.stop == before.leg_end()
+      and route.is_settled()
+      and route.is_best_end(@map, before.leg_end(), @leg_end(), leg.heading)
+  }
+}
+
 pub fn Robot.see(edit self, sighting: Sighting) {
   // The map learns what was sighted and nothing else.
   claim @map.grid == old @map.grid
@@ -168,6 +183,7 @@ pub fn Robot.tick(edit self) -> Step {
   claim @cells_changed_since(old self) <= result.repairs <= @allowance
 
   claim @stage() == (old self).stage() or (old self).may_move_on_to(@stage())
+  claim @keeps_to_best_route(old self)
 
   // It always gets nearer to the end of the trial.
   claim (old self).is_over()
@@ -194,6 +210,7 @@ pub fn Robot.tick(edit self) -> Step {
 fn Robot.start_next_task(edit self) {
   proved require @pilot.is_at_rest()
   claim @map == old @map and @pilot == old @pilot
+  claim if @stage() is :racing { @leg_end() == (old self).leg_end() }
   claim if (old self).has_further_to_go() or (old self).is_over() {
     self == old self
   } else {
@@ -221,7 +238,7 @@ fn Robot.start_next_task(edit self) {
 
 // Spends the allowance, and returns how many repairs it made.
 fn Robot.think(edit self) -> Int {
-  claim @stage() == (old self).stage()
+  claim @stage() == (old self).stage() and @leg_end() == (old self).leg_end()
   claim changed_cells((old self).plan(), @plan()) <= result <= @allowance
   claim if (old self).is_plan_ready() {
     self == old self
@@ -270,6 +287,7 @@ fn Robot.is_plan_ready(self) -> Bool {
 fn Robot.steer(edit self) {
   proved require @is_plan_ready()
   claim @stage() == (old self).stage() and @plan() == (old self).plan()
+  claim @keeps_to_best_route(old self)
   claim @thinking_left() == (old self).thinking_left()
   claim self == old self or @steering_left() < (old self).steering_left()
   claim if (old self).has_further_to_go()

@@ -133,6 +133,13 @@ pub spec fn Route.is_best(self, leg: Leg, map: WallMap, from: Cell) -> Bool {
     and @ticks[leg.end(from)] + leg_time(leg.cells, @acceleration) == @ticks[from]
 }
 
+// The same, for a leg that's given by its end.
+pub spec fn Route.is_best_end(self, map: WallMap, from: Cell, end: Cell, heading: Heading) -> Bool {
+  map.is_clear(from, end, heading)
+    and end != from
+    and @ticks[end] + leg_time(cells_ahead(from, end, heading), @acceleration) == @ticks[from]
+}
+
 // Whether some legs, all known to be open, lead from a cell to a goal.
 pub spec fn is_route(legs: [Leg], map: WallMap, from: Cell, goals: CellSet) -> Bool {
   leg = legs.first() else return goals.has(from)

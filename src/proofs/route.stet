@@ -170,12 +170,6 @@ pub proof fn a_best_leg_is_found(route: Route, map: WallMap, goals: CellSet, fro
   }
 }
 
-spec fn Route.is_best_end(self, map: WallMap, from: Cell, end: Cell, heading: Heading) -> Bool {
-  map.is_clear(from, end, heading)
-    and end != from
-    and @ticks[end] + leg_time(cells_ahead(from, end, heading), @acceleration) == @ticks[from]
-}
-
 // A sweep may stop at a cell that's as quick as its own, since that cell has a shorter leg to the
 // rest.
 proof fn no_leg_is_quicker(route: Route, map: WallMap, end: Cell, cell: Cell, heading: Heading) {
