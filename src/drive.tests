@@ -28,6 +28,16 @@ test "a move ends on its mark, when the formula says" (
   expect speeds.size == ticks_to_roll(distance, acceleration)
 }
 
+test "so does every move that the race planner times, at every acceleration" {
+  set_time_limit(120s)
+  cells = each(0..16)
+  distance = u32(if cells == 0 { quarter_turn } else { cells * cell_length })
+  for acceleration in 50..=5000 {
+    expect speeds_over(distance, u16(acceleration)).size
+      == ticks_to_roll(distance, u16(acceleration))
+  }
+}
+
 test "turns and straights take as long as they do by Newton's laws, to a tick or two" {
   distance = each(quarter_turn, cell_length, 15 * cell_length)
   acceleration = each(50, 400, 5000)
