@@ -52,6 +52,23 @@ pub fn Grid.edge(self, cell: Cell, heading: Heading) -> Edge? {
   }
 }
 
+pub spec fn Grid.has(self, column: Int, row: Int) -> Bool {
+  0 <= column < @width and 0 <= row < @height
+}
+
+// Every claim about a route is in terms of edges, so a missing one would pass for a wall.
+pub proof fn edges_join_neighbors(grid: Grid, column: Int, row: Int, heading: Heading) {
+  require grid.has(column, row)
+
+  spec next_column = column + Int(heading is :east) - Int(heading is :west)
+  spec next_row = row + Int(heading is :north) - Int(heading is :south)
+  claim if grid.edge(cell_at(column, row), heading) is some(edge) {
+    grid.has(next_column, next_row) and edge.to == cell_at(next_column, next_row)
+  } else {
+    not grid.has(next_column, next_row)
+  }
+}
+
 // Two neighbors mean the same wall when they look at each other.
 pub proof fn edges_are_shared(grid: Grid, cell: Cell, heading: Heading) {
   claim if grid.edge(cell, heading) is some(edge) {
