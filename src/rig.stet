@@ -26,6 +26,9 @@ pub type Rig {
   claim @body.wheels == @robot.pilot.wheels()
   claim @body.acceleration == @robot.pilot.drive.acceleration
 
+  // All of that way is known to be open.
+  claim @robot.map.is_clear(@body.cell, @robot.pilot.stop, @body.heading)
+
   claim @robot.start == @maze.start and @robot.goals == @maze.goals
   claim every method { @maze == old @maze and @settings() == (old self).settings() }
 
@@ -49,6 +52,9 @@ pub fn Rig.tick(edit self) -> Step fails Crash {
   // The body never hits a wall, skids, swerves or turns off center.
   claim succeeds
   claim never panics
+
+  // The body only moves through passages that the robot knows are open.
+  claim @robot.map.is_clear(old @body.cell, @body.cell, old @body.heading)
 
   // It always gets nearer to the end of the trial.
   claim terminates
@@ -78,6 +84,9 @@ fn look(body: Body, maze: Maze, edit sightings: List<Sighting>, edit robot: Robo
   claim learns_by_sight(old robot.map, robot.map, body, maze)
   claim robot.work_left() <= (old robot).work_left() and robot.stage() == (old robot).stage()
   claim robot.plan() == (old robot).plan()
+  claim every slot: Slot {
+    if (old robot.map).at(slot) is :open { robot.map.at(slot) is :open }
+  }
 
   // From the middle of a cell, even the shortest beam shows whether the way ahead is open.
   claim if robot.is_exploring() and body.offset == 0 and body.turned == 0 {
