@@ -45,16 +45,17 @@ These hold for every maze and every setting, from when the maze has been read un
 - **It drives only through passages that it knows are open,** both while exploring and in the race.
 - **Its map is never wrong.** It starts with no inner walls known, and learns only of a wall or gap that a beam falls on, within range and with no wall in between.
 - **It keeps to its allowance.** A tick changes the planner's number for no more cells than `--think` allows, apart from clearing the table when a stage begins. This counts cells, and not processor time.
-- **A finished plan is the best on its map.** While exploring, it gives the fewest steps, with unseen walls taken as gaps. For the race, it gives the least time through known passages, where each leg costs a quarter turn and a straight. That those costs are the body's real times, and that the race keeps to the quickest plan, is only tested.
+- **A finished plan is the best on its map.** While exploring, it gives the fewest steps, with unseen walls taken as gaps. For the race, it gives the least time through known passages, where each leg costs a quarter turn and a straight. That those costs are the body's real times is only tested.
+- **The race keeps to its plan.** The robot commits to the whole of one straight before it chooses the next, and each begins a quickest route from there, by those costs.
 - **Nothing in the body or the controller panics or overflows,** and the controller doesn't allocate as it senses or ticks.
 
-The proofs are about the simulated body in src/body.stet, whose sensors and wheels are exact. They take the meaning of a wall and a neighbor from `Maze.exit` and `Grid.edge`, which the code uses too and tests check.
+The proofs are about the simulated body in src/body.stet, whose sensors and wheels are exact. They take the meaning of a wall and a neighbor from `Maze.exit` and `Grid.edge`, which the code uses too. That edges join just the neighboring cells is proved, and that the walls are those in the file is only tested.
 
 ## What's checked as it runs
 The body still checks each tick for a crash, though none can happen. The tallies of ticks and repairs are checked for overflow, and so is the arithmetic that reads the maze and writes the report.
 
 ## What's only tested
-- The timed run takes as long as a plain search's best through the known passages, and a move takes as long as Newton's laws say, to a tick or two.
+- The timed run takes as long as a plain search's best through the known passages, and a move takes as long as Newton's laws say, to a tick or two. The planner's time for each turn and straight is checked against the drive at every acceleration.
 - The map has every wall that a beam has reached while exploring, and changing all the others changes nothing that the robot does. The test works out the beams from the wheels alone.
-- The robot takes 792 bytes, with two bits for each wall.
+- The robot keeps 792 bytes from tick to tick, with two bits for each wall. That leaves out its call stack (see NOTES.md).
 - Reading the maze file and the options, the record of laps and pauses, the report and the exit codes.
