@@ -224,8 +224,6 @@ proof fn times_are_short(route: Route, map: WallMap, from: Cell, steps: [Heading
   decreases steps.size
 
   if steps.first() is some(heading) and map.known_exit(from, heading) is some(next) {
-    straights_go_both_ways(map, from, next, heading)
-
     // A single step is a leg too, so it bounds the difference between neighbors.
     no_leg_is_quicker(route, map, next, from, heading.back)
     one_step_is_quick(route.acceleration)

@@ -18,7 +18,6 @@ pub proof fn straights_go_both_ways(map: WallMap, from: Cell, to: Cell, heading:
   claim cells_ahead(to, from, heading.back) == cells_ahead(from, to, heading)
   decreases cells_ahead(from, to, heading)
 
-  a_step_goes_along(map.grid, from, heading)
   if from != to and map.known_exit(from, heading) is some(next) {
     straights_go_both_ways(map, next, to, heading)
   }
