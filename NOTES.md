@@ -1,17 +1,10 @@
 # Notes
 
 ## Open questions
-- **Does the kilobyte include the call stack?** It's taken not to. Built as a C library for x86-64, a tick needs 304 bytes of stack beside the robot's 792, which makes 1,096. Fitting both would take a smaller table for the plan, and a chosen processor to measure on.
-- **How large may a maze be?** SPEC.md gives only the kilobyte. A 32 x 32 distance map wouldn't fit in it, so the limit is the classic 16 x 16.
-- **Is the best route the shortest or the quickest?** It's taken to be the quickest, so a long straight can beat a shorter zigzag.
-- **How long should the robot explore?** It goes to the goal and back once. A quicker route may lie in the part that it never saw, as it did in 645 of 3,000 random full-size mazes with loops, where the worst run took 2.5 times the best possible. It could instead explore until no unseen route can win.
-- **Should it keep mapping in the race?** It records no new walls after exploring ends, so a wall that's first seen in the race is drawn as unknown. In 15 of those 3,000 mazes, such sightings would have shown a quicker route from the start. It could instead plan again, with the stopwatch running or for a second run.
-- **Should clearing the table count against the allowance?** It's free, so all 256 cells are reset in one tick when a stage begins, even with `--think 1`. Charging for it would add up to 2.56 s to a stage, and nothing to the timed run.
-- **Should the timeline show turns?** It lists only drives and pauses. A robot that turns round, finds a wall and then thinks or gives up leaves up to a second with no line of its own.
-- **Should a maze file be allowed a byte-order mark, or blank lines above it?** Both are refused, as a bad top wall.
-- **What is it told beforehand?** As in a contest: the maze's size (and so its outer wall), the start and the goal. It isn't told any inner wall.
+- **When does `runs out of search time` happen, if the robot is moving?** It's shown where and when the robot comes to rest, as every other event is, so it can be a little after SECONDS. It could instead be shown at SECONDS, in the middle of a drive.
 
 ## Rules that must always hold
+These hold throughout a search too.
 1. The robot decides only from walls that it has sensed, and its map is never wrong.
 2. It always has room to brake, even if its plan isn't ready, and never asks more of its motors than their acceleration.
 3. It drives only through passages that it knows are open, above all in the timed run.
@@ -19,14 +12,31 @@
 5. The timed run takes the quickest route that it knows.
 6. It never repairs more cells in a tick than it's allowed.
 7. All that it remembers fits in under a kilobyte, with two bits for each wall.
+8. The robot or the report says "sure" only when no route in the maze is quicker.
+9. With `--search all`, every trial whose goal is reachable ends, and ends sure.
+10. A search never makes the timed run slower than without one, and never makes the robot give up on a goal that it can reach.
 
 ## Other rules
+- A maze has at most 16 x 16 cells. Blank lines above it are refused, and a byte-order mark is accepted.
+- The best route is the quickest, so a long straight can beat a shorter zigzag.
+- The robot is told the maze's size (and so its outer wall), the start and the goal, and no inner wall. It maps until it's home for the last time, and maps nothing in the race.
 - The robot starts in the middle of its cell, facing north. Its sensors and odometry are exact, and only acceleration limits its speed.
 - It drives straight and stops to turn on the spot, with wheels 72 mm apart. It takes no curves or diagonals.
 - The sensors see along the rows and columns until a wall stops them, and see nothing in the middle of a turn.
 - While exploring, it treats an unseen wall as a gap and heads for the fewest cells. In a tie it prefers straight on, then right, then left.
 - A plan is ready when no cell is waiting for repair. Until then the robot finishes what it has committed to, and waits. A pause is time spent standing still for that reason.
-- The allowance pays for repairs, both in exploring and in planning the race. A repair changes one cell's distance or time at most, and counts even if it changes nothing. Recording a sighting and reading the next move from a finished plan are free.
+- The allowance pays for repairs, in exploring, searching and planning the race. A repair changes one cell's distance or time at most, and counts even if it changes nothing. Recording a sighting, clearing the table for a new plan and reading the next move from a finished plan are free.
 - It reaches the goal by stopping in the middle of any G cell.
 - The stopwatch runs from its first forward movement to that stop, so planning and lining up aren't timed.
-- The memory figure is all that the controller keeps from tick to tick. It leaves out the call stack, the simulated body and the report.
+- The kilobyte, and the memory figure, cover all that the controller keeps from tick to tick. They leave out the call stack, the simulated body and the report.
+- The timeline lists drives, pauses and events. A turn gets no line.
+
+## The search
+- The robot is sure when its quickest known timed run would be no quicker even if every wall that it hasn't sensed were a gap. So it's sure in a tie.
+- The first trip out and back is never cut short. The robot searches only if the clock, counted from the trial's start, is short of `--search` when it gets home. An unreachable goal gets no search.
+- It searches until it's sure or the clock reaches the limit. It then finishes the moves that it's committed to, goes back to the start if it's away, and races.
+- It sets out only for an unsensed wall on a route that could beat its quickest known one. It takes the quickest such route, and the wall on it that's the most rows and columns away, so as to see the others on the way.
+- A look ends when that wall is sensed, or proves to be walled off, or a new wall turns up between two cells of that route. The robot then stops and chooses again from where it is.
+- Choosing, and finding that it's sure, are done standing still and show as a pause. Following the route to find its unsensed walls costs a repair for each cell.
+- The search ends with one event, `is sure of its route` or `runs out of search time`. Passing through a goal or the start is no event.
+- The report's `Sure` or `Not sure` goes by the final map, and costs the robot nothing. So it can say `Sure` of a robot that never searched, or that ran out of time before it found that out.
