@@ -132,3 +132,13 @@ test "input over a megabyte is refused, from a file or standard input" with scen
     expect run_command("-", input: padded + "\n") == too_large
   })
 }
+
+test "a byte-order mark is accepted, and a blank line above the maze isn't" with scenarios {
+  with_tool(() => {
+    write_file("marked", "\u{feff}" + small)
+    expect run_command("marked --accel 20 --think 1").stdout == small_report
+    expect run_command("- --accel 20 --think 1", input: "\u{feff}" + small).stdout == small_report
+    expect run_command("-", input: "\n" + small)
+      == refusal("line 1, column 1: expected a top wall such as o---o---o, of 1 to 16 cells")
+  })
+}
