@@ -6,7 +6,15 @@ import ./samples { Build, Recipe, file_of, plain_distances }
 
 const small: Str = embed "../mazes/small.txt"
 const sealed: Str = embed "../mazes/sealed.txt"
+const detour: Str = embed "../mazes/detour.txt"
 const small_report: Str = embed "../test/small.out"
+
+const sure = "Sure: no route in this maze is quicker.\n"
+const unsure_of_detour = """
+  Timed run: 4.93 s for 10 cells and 6 turns, at up to 1.45 m/s.
+  Not sure: an unseen route might take 2.77 s. The maze's best is 3.93 s.
+
+  """
 
 fn with_tool(scene: fn()) {
   scenarios.run(main, autostart: false, files: [("small", small), ("sealed", sealed)], scene)
@@ -41,8 +49,14 @@ test "a goal behind the robot takes a turn that isn't timed" with scenarios {
   with_tool(() => {
     outcome = run_command("- --accel 0.5", input: "o---o\n| S |\no   o\n| G |\no---o\n")
     expect outcome.stdout.ends_with(
-      "Timed run: 1.20 s for 1 cell and 0 turns, at up to 0.30 m/s.\n"
+      "Timed run: 1.20 s for 1 cell and 0 turns, at up to 0.30 m/s.\n" + sure
     )
+  })
+}
+
+test "the report says when an unseen route might be quicker" with scenarios {
+  with_tool(() => {
+    expect run_command("-", input: detour).stdout.ends_with(unsure_of_detour)
   })
 }
 

@@ -7,6 +7,7 @@ import ./robot { memory_bytes }
 import ./route { Leg }
 import ./trial { Lap, Trial }
 import ./units { millimeter, ticks_per_second }
+import ./verdict
 
 const legs_per_line = 16
 
@@ -20,7 +21,7 @@ pub fn write(maze: Maze, settings: Settings, trial: Trial) -> Text {
   if trial.laps.first_where(lap => lap.stage is :racing) is some(race) {
     sections.push("TIMED RUN\n{timeline(maze, race)}")
     sections.push(race_map(maze, trial, race))
-    sections.push(race_result(maze, race))
+    sections.push(race_result(maze, race) + verdict_line(maze, settings, trial))
   } else {
     sections.push(
       "The goal is unreachable: the walls that were sensed cut it off from the start.\n"
@@ -112,6 +113,14 @@ fn race_result(maze: Maze, race: Lap) -> Text {
   turns = (legs_of(maze.grid, race.path).size - 1).with_noun("turn", "turns")
   top_speed = hundredths(race.top_speed * ticks_per_second / (10 * millimeter))
   "Timed run: {seconds(race.end - set_off)} for {cells} and {turns}, at up to {top_speed} m/s.\n"
+}
+
+fn verdict_line(maze: Maze, settings: Settings, trial: Trial) -> Text {
+  match verdict.judge(maze, trial.robot.map, settings.acceleration) {
+    :sure => "Sure: no route in this maze is quicker.\n"
+    :unsure(hoped, best) =>
+      "Not sure: an unseen route might take {seconds(hoped)}. The maze's best is {seconds(best)}.\n"
+  }
 }
 
 fn cells_visited(laps: [Lap]) -> Set<Cell> { Set.of(laps.flat_map(lap => lap.path)) }

@@ -1,10 +1,12 @@
 // Mazes and plain models that the tests share.
 import random
 import ./cell_set { CellSet }
+import ./drive { ticks_to_roll }
 import ./grid { Cell, Grid, Heading, cell_at, max_cells, max_slots }
 import ./maze { Maze }
 import ./rig { Settings }
-import ./units { Acceleration }
+import ./units { Acceleration, cell_length, quarter_turn }
+import ./wall_map { WallMap }
 
 pub type Percent = Int where 0 <= it <= 100
 
@@ -93,4 +95,39 @@ pub fn plain_distances(targets: CellSet, exit: fn(Cell, Heading) -> Cell?) -> Ma
   }
 
   distances
+}
+
+// Dijkstra's search over every cell and heading, with turns and straights as separate moves. The
+// robot may face any way before the clock starts.
+pub fn plain_best_time(
+  maze: Maze,
+  acceleration: Acceleration,
+  exit: fn(Cell, Heading) -> Cell?,
+) -> Int? {
+  var queue = Heap<(Int, Cell, Heading)>(), done = Set<(Cell, Heading)>()
+  for heading in Heading.all { queue.push((0, maze.start, heading), (a, b) => a.0 < b.0) }
+  while queue.pop((a, b) => a.0 < b.0) is some((time, cell, heading)) {
+    if maze.goals.has(cell) { return time }
+    if done.has((cell, heading)) { continue }
+    done.add((cell, heading))
+
+    for (turned, quarters) in [(heading.left, 1), (heading.right, 1), (heading.back, 2)] {
+      ticks = ticks_to_roll(u32(quarters * quarter_turn), acceleration)
+      queue.push((time + ticks, cell, turned), (a, b) => a.0 < b.0)
+    }
+
+    var at = cell, length: u32 = 0
+    while exit(at, heading) is some(next) {
+      at = next
+      length += cell_length
+      queue.push((time + ticks_to_roll(length, acceleration), at, heading), (a, b) => a.0 < b.0)
+    }
+  }
+
+  none
+}
+
+// The same, if every wall that the map doesn't have is a gap.
+pub fn plain_hoped_time(maze: Maze, acceleration: Acceleration, map: WallMap) -> Int? {
+  plain_best_time(maze, acceleration, (cell, side) => map.possible_exit(cell, side))
 }

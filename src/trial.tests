@@ -1,9 +1,6 @@
 import ./grid { Grid, Heading, cell_at }
 import ./maze as mazes
-import ./drive { ticks_to_roll }
-import ./samples { Build, Recipe, plain_distances }
-import ./units { Acceleration, cell_length, quarter_turn }
-import ./wall_map { WallMap }
+import ./samples { Build, Recipe, plain_best_time, plain_distances }
 
 test "it gets there and back, unless a plain search finds no way" (recipe: Recipe, build: Build) {
   maze = recipe.build()
@@ -45,35 +42,13 @@ test "a slow planner pauses where a fast one doesn't" {
   expect slow.laps[0].pauses.all(pause => pause.repairs == pause.ticks)
 }
 
-// Dijkstra's search over every cell and heading, with turns and straights as separate moves. The
-// robot may face any way before the clock starts.
-fn plain_best_time(maze: Maze, map: WallMap, acceleration: Acceleration) -> Int? {
-  var queue = Heap<(Int, Cell, Heading)>(), done = Set<(Cell, Heading)>()
-  for heading in Heading.all { queue.push((0, maze.start, heading), (a, b) => a.0 < b.0) }
-  while queue.pop((a, b) => a.0 < b.0) is some((time, cell, heading)) {
-    if maze.goals.has(cell) { return time }
-    if done.has((cell, heading)) { continue }
-    done.add((cell, heading))
-
-    for (turned, quarters) in [(heading.left, 1), (heading.right, 1), (heading.back, 2)] {
-      ticks = ticks_to_roll(u32(quarters * quarter_turn), acceleration)
-      queue.push((time + ticks, cell, turned), (a, b) => a.0 < b.0)
-    }
-
-    var at = cell, length: u32 = 0
-    while map.known_exit(at, heading) is some(next) {
-      at = next
-      length += cell_length
-      queue.push((time + ticks_to_roll(length, acceleration), at, heading), (a, b) => a.0 < b.0)
-    }
-  }
-
-  none
-}
-
 fn expect_best_known_run(maze: Maze, settings: Settings) {
   trial = run(maze, settings)
-  best = plain_best_time(maze, trial.robot.map, settings.acceleration)
+  best = plain_best_time(
+    maze,
+    settings.acceleration,
+    (cell, side) => trial.robot.map.known_exit(cell, side),
+  )
   expect (best is none) == (trial.robot.stage() is :gave_up)
   if best is none or maze.goals.has(maze.start) { return }
 

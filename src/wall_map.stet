@@ -1,6 +1,7 @@
 // What the robot knows of the walls, at two bits each.
 part proofs/wall_map
 
+import arrays
 import ./cell_set { CellSet }
 import ./counting { fewer }
 import ./grid {
@@ -13,6 +14,7 @@ pub type Wall = unknown | open | closed
 const slots_per_byte = 4
 const known_bit: u8 = 0b01
 const closed_bit: u8 = 0b10
+const known_bits: u8 = 0b01_01_01_01
 
 pub type WallMap { pub readonly grid: Grid, bits: [u8; max_slots / slots_per_byte] }
 
@@ -46,6 +48,14 @@ pub fn WallMap.record(edit self, slot: Slot, is_wall: Bool) -> Bool {
   @bits[at] = (@bits[at] & ~(closed_bit << shift_of(slot))) | (pair << shift_of(slot))
   true
 }
+
+// Returns the map as it would be if every wall that hasn't been sensed were a gap.
+pub fn WallMap.hopeful(self) -> WallMap {
+  WallMap { grid: @grid, bits: arrays.map(@bits, byte => with_gaps(byte)) }
+}
+
+// Makes all four of a byte's walls known, and closed only if they were known to be.
+fn with_gaps(byte: u8) -> u8 { known_bits | (byte & ((byte & known_bits) << 1)) }
 
 // Whether this is the map `before` with one sighting added, if that was news.
 pub spec fn WallMap.has_learned(self, before: WallMap, sighting: Sighting) -> Bool {

@@ -11,7 +11,10 @@ test "keeps the first thing that it's told about each wall" (sightings: List<(Sl
     expect map.record(slot, is_wall) == is_news
   }
 
-  for slot, wall in plain { expect map.at(slot) == wall }
+  for slot, wall in plain {
+    expect map.at(slot) == wall
+    expect map.hopeful().at(slot) == if wall is :closed { :closed } else { :open }
+  }
 }
 
 test "an unknown passage is possible, but not known" {

@@ -51,3 +51,4 @@ TIMED RUN
      A   B   C   D   E
 
 Timed run: 0.82 s for 7 cells and 1 turn, at up to 3.78 m/s.
+Sure: no route in this maze is quicker.

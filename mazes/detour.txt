@@ -1,0 +1,9 @@
+o---o---o---o---o---o---o
+|               |       |
+o   o---o   o   o---o   o
+|       |               |
+o   o   o   o---o   o   o
+| G |       |   |       |
+o---o   o---o   o---o   o
+|       |             S |
+o---o---o---o---o---o---o

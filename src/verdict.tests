@@ -1,0 +1,18 @@
+import ./samples { Build, Recipe, plain_best_time, plain_hoped_time }
+import ./trial
+
+test "the verdict on a trial's map is that of a plain search" (recipe: Recipe, build: Build) {
+  maze = recipe.build()
+  if maze.goals.has(maze.start) { return }
+
+  acceleration = build.acceleration
+  map = trial.run(maze, build.settings()).robot.map
+  known =
+    plain_best_time(maze, acceleration, (cell, side) => map.known_exit(cell, side)) else return
+  best = plain_best_time(maze, acceleration, (cell, side) => maze.exit(cell, side))
+  hoped = plain_hoped_time(maze, acceleration, map)
+  match judge(maze, map, acceleration) {
+    :sure => expect hoped == known and best == known
+    :unsure(first, second) => expect hoped == first and best == second and first < known
+  }
+}
