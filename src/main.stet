@@ -1,4 +1,4 @@
-// mouse MAZE [--accel A] [--range MM] [--think CELLS]
+// mouse MAZE [--accel A] [--range MM] [--think CELLS] [--brief]
 import cli
 import io
 import system
@@ -26,6 +26,7 @@ data Options {
   accel: MetricAcceleration = 4,  // how hard the wheels speed up and brake, in m/s²
   range: SensorRange = 270,       // how far the sensors see, in mm. A cell is 180 mm
   think: Allowance = 4,           // how many cells the planner may repair in each 10 ms tick
+  brief: Bool,                    // print only the result
 }
 
 Options is cli.Cli {
@@ -57,7 +58,13 @@ fn main() -> u8 {
   }
 
   outcome = trial.run(maze, settings)
-  io.write_stdout(report.write(maze, settings, outcome)) catch e {
+  text = if options.brief {
+    report.conclusion(maze, settings, outcome)
+  } else {
+    report.write(maze, settings, outcome)
+  }
+
+  io.write_stdout(text) catch e {
     return io.report(exit_output_lost, "mouse: the output is incomplete: {e}")
   }
 

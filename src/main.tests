@@ -10,6 +10,10 @@ const detour: Str = embed "../mazes/detour.txt"
 const small_report: Str = embed "../test/small.out"
 
 const sure = "Sure: no route in this maze is quicker.\n"
+
+const unreachable =
+  "The goal is unreachable: the walls that were sensed cut it off from the start.\n"
+
 const unsure_of_detour = """
   Timed run: 4.93 s for 10 cells and 6 turns, at up to 1.45 m/s.
   Not sure: an unseen route might take 2.77 s. The maze's best is 3.93 s.
@@ -57,6 +61,17 @@ test "a goal behind the robot takes a turn that isn't timed" with scenarios {
 test "the report says when an unseen route might be quicker" with scenarios {
   with_tool(() => {
     expect run_command("-", input: detour).stdout.ends_with(unsure_of_detour)
+  })
+}
+
+test "--brief prints only the result" with scenarios {
+  with_tool(() => {
+    expect run_command("small --brief") == CommandResult {
+      stdout: "Timed run: 1.83 s for 7 cells and 1 turn, at up to 1.68 m/s.\n" + sure,
+    }
+
+    expect run_command("- --brief", input: detour) == CommandResult { stdout: unsure_of_detour }
+    expect run_command("sealed --brief") == CommandResult { exit_code: 1, stdout: unreachable }
   })
 }
 

@@ -21,14 +21,17 @@ pub fn write(maze: Maze, settings: Settings, trial: Trial) -> Text {
   if trial.laps.first_where(lap => lap.stage is :racing) is some(race) {
     sections.push("TIMED RUN\n{timeline(maze, race)}")
     sections.push(race_map(maze, trial, race))
-    sections.push(race_result(maze, race) + verdict_line(maze, settings, trial))
-  } else {
-    sections.push(
-      "The goal is unreachable: the walls that were sensed cut it off from the start.\n"
-    )
   }
 
+  sections.push(conclusion(maze, settings, trial))
   sections.join("\n")
+}
+
+// The end of the report, which is all that `--brief` prints.
+pub fn conclusion(maze: Maze, settings: Settings, trial: Trial) -> Text {
+  race = trial.laps.first_where(lap => lap.stage is :racing)
+    else return "The goal is unreachable: the walls that were sensed cut it off from the start.\n"
+  race_result(maze, race) + verdict_line(maze, settings, trial)
 }
 
 fn introduction(maze: Maze, settings: Settings) -> Text {
