@@ -69,8 +69,9 @@ pub spec fn WallMap.has_learned(self, before: WallMap, sighting: Sighting) -> Bo
   }
 }
 
-pub spec fn WallMap.knows(self, cell: Cell, side: Heading) -> Bool {
-  if @grid.edge(cell, side) is some(edge) { @at(edge.slot) is not :unknown }
+pub fn WallMap.knows(self, cell: Cell, side: Heading) -> Bool {
+  edge = @grid.edge(cell, side) else return true
+  @at(edge.slot) is not :unknown
 }
 
 pub spec fn WallMap.unknown_count(self) -> Int {

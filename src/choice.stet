@@ -1,0 +1,94 @@
+// Where to look next, if anywhere.
+//
+// It plans the quickest run with unsensed walls taken as gaps. If that beats the quickest known
+// run, it follows the route a cell at a time, and picks the unsensed wall that's farthest from the
+// robot. The robot is likely to see the others on its way there, and so needs fewer of these plans.
+import ./cell_set { CellSet }
+import ./grid { Cell, Heading, column_of, row_of }
+import ./route { Leg, Route }
+import ./units { Acceleration }
+import ./wall_map { WallMap }
+import ./wiring { Sighting }
+
+// A wall to go and see, and the cells of the route that it's on.
+pub data Look { cell: Cell, side: Heading, route: CellSet, is_blocked: Bool = false }
+
+// Call this before the sighting goes on the map. A quickest route seldom runs beside itself, so a
+// new wall between two of its cells nearly always blocks it. If not, it's just chosen again.
+pub fn Look.note(edit self, map: WallMap, sighting: Sighting) {
+  edge = map.grid.edge(sighting.cell, sighting.side) else return
+  is_new_wall = sighting.is_wall and map.at(edge.slot) is :unknown
+  if is_new_wall and @route.has(sighting.cell) and @route.has(edge.to) { @is_blocked = true }
+}
+
+pub fn Look.is_over(self, map: WallMap) -> Bool { @is_blocked or map.knows(@cell, @side) }
+
+pub type Choice {
+  pub readonly route: Route,  // This is planned on the hopeful map.
+  pub readonly start: Cell,
+  time_to_beat: u16,
+  robot: Cell,
+  at: Cell,         // How far the route has been followed.
+  leg: Leg,         // What's left of the straight that `at` is on.
+  passed: CellSet,  // The route's cells, as far as `at`.
+  farthest: (Cell, Heading)? = none,
+}
+
+// `time_to_beat` is the start's number in a finished plan through known passages.
+pub fn Choice.new(
+  start: Cell,
+  goals: CellSet,
+  acceleration: Acceleration,
+  time_to_beat: u16,
+  robot: Cell,
+) -> Choice {
+  Choice {
+    route: Route.new(goals, acceleration),
+    start,
+    time_to_beat,
+    robot,
+    at: start,
+    leg: Leg { heading: :north, cells: 0 },
+    passed: CellSet.of(start),
+  }
+}
+
+pub fn Choice.is_settled(self) -> Bool {
+  is_followed = @leg.cells == 0 and @route.ticks[@at] == 0
+  @route.is_settled() and (@route.ticks[@start] >= @time_to_beat or is_followed)
+}
+
+// Once it has settled, none means that the robot is sure.
+pub fn Choice.look(self) -> Look? {
+  (cell, side) = try @farthest
+  Look { cell, side, route: @passed }
+}
+
+// Does one cell's work. Returns false if there was nothing to do. The map has to stay the same from
+// one call to the next.
+pub fn Choice.repair_one(edit self, map: WallMap) -> Bool {
+  if @is_settled() { return false }
+  if not @route.repair_one(map.hopeful()) { @follow(map) }
+  true
+}
+
+// Goes one cell further along the route.
+fn Choice.follow(edit self, map: WallMap) {
+  hopeful = map.hopeful()
+  if @leg.cells == 0 { @leg = @route.best_leg(hopeful, @at) else return }
+  next = hopeful.known_exit(@at, @leg.heading) else return
+
+  if not map.knows(@at, @leg.heading) and @is_farthest(@at) { @farthest = (@at, @leg.heading) }
+  @at = next
+  @leg.cells -= 1
+  @passed.add(next)
+}
+
+fn Choice.is_farthest(self, cell: Cell) -> Bool {
+  (other, _) = @farthest else return true
+  cells_apart(@robot, cell) > cells_apart(@robot, other)
+}
+
+fn cells_apart(one: Cell, other: Cell) -> Int {
+  (column_of(one) - column_of(other)).abs() + (row_of(one) - row_of(other)).abs()
+}

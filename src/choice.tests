@@ -1,0 +1,76 @@
+import random
+import ./drive { ticks_to_roll }
+import ./grid { Grid, cell_at }
+import ./samples { Percent, Recipe, plain_best_time, plain_hoped_time }
+import ./units { quarter_turn }
+
+// Returns how many repairs that took.
+fn Choice.settle(edit self, map: WallMap) -> Int {
+  var repairs = 0
+  while @repair_one(map) { repairs += 1 }
+  repairs
+}
+
+test "it picks an unsensed wall on a quickest hoped-for route, just when that would win" (
+  recipe: Recipe,
+  acceleration: Acceleration,
+  unsensed: Percent,
+) {
+  maze = recipe.build()
+  if maze.goals.has(maze.start) { return }
+
+  var map = WallMap.new(maze.grid), rng = random.new(recipe.seed)
+  for slot, is_wall in maze.walls {
+    if rng.below(if is_wall { 100 } else { 1000 }) >= unsensed { _ = map.record(slot, is_wall) }
+  }
+
+  known =
+    plain_best_time(maze, acceleration, (cell, side) => map.known_exit(cell, side)) else return
+  time_to_beat = u16(known + ticks_to_roll(quarter_turn, acceleration))
+  var choice = Choice.new(maze.start, maze.goals, acceleration, time_to_beat, robot: 0)
+  _ = choice.settle(map)
+
+  hoped = plain_hoped_time(maze, acceleration, map)
+  expect (choice.look() is none) == (hoped == known)
+  look = choice.look() else return
+  expect not look.is_over(map) and look.route.has(look.cell)
+  expect map.possible_exit(look.cell, look.side).map(next => look.route.has(next)) == true
+  expect hoped == plain_best_time(maze, acceleration, (cell, side) => {
+    if look.route.has(cell) { map.possible_exit(cell, side) } else { none }
+  })
+}
+
+// The route is the five cells of the bottom row, and nothing has been sensed.
+fn bottom_row(robot: Cell) -> (Choice, WallMap) {
+  choice = Choice.new(0, CellSet.of(cell_at(4, 0)), 400, time_to_beat: 1000, robot)
+  (choice, WallMap.new(Grid { width: 5, height: 2 }))
+}
+
+test "it picks the wall that's farthest from the robot" {
+  (column, farthest) = each((0, 3), (4, 0))
+  var (choice, map) = bottom_row(robot: cell_at(column, 1))
+  _ = choice.settle(map)
+  expect choice.look().map(look => (look.cell, look.side)) == (cell_at(farthest, 0), :east)
+}
+
+test "following the route takes a repair for each cell" {
+  var (choice, map) = bottom_row(robot: 0)
+  while not choice.route.is_settled() { expect choice.repair_one(map) }
+  expect choice.settle(map) == 4
+}
+
+test "a look is over when its wall is sensed, or its route is blocked" {
+  (column, side, is_wall, is_over) = each(
+    (3, Heading.east, false, true),
+    (1, Heading.east, true, true),
+    (1, Heading.east, false, false),
+    (1, Heading.north, true, false),
+  )
+
+  var (choice, map) = bottom_row(robot: 0)
+  _ = choice.settle(map)
+  var look = choice.look() else panic("the bottom row is unsensed")
+  look.note(map, Sighting { cell: cell_at(column, 0), side, is_wall })
+  if map.grid.edge(cell_at(column, 0), side) is some(edge) { _ = map.record(edge.slot, is_wall) }
+  expect look.is_over(map) == is_over
+}
