@@ -1,6 +1,6 @@
 # Maze Mouse Trials
 
-Simulates a micromouse whose sensors, motors and planner share a 10 ms clock. The robot explores a maze to the goal and back, and then races the quickest route that it knows. It keeps two bits for each wall and repairs its flood-fill map a few cells a tick as it rolls, in 792 bytes of memory.
+Simulates a micromouse whose sensors, motors and planner share a 10 ms clock. The robot explores a maze to the goal and back, and then races the quickest route that it knows. It keeps two bits for each wall and repairs its flood-fill map a few cells a tick as it rolls, in 856 bytes of memory.
 
     stet build
     tmp/main mazes/contest.txt
@@ -57,5 +57,5 @@ The body still checks each tick for a crash, though none can happen. The tallies
 ## What's only tested
 - The timed run takes as long as a plain search's best through the known passages, and a move takes as long as Newton's laws say, to a tick or two. The planner's time for each turn and straight is checked against the drive at every acceleration.
 - The map has every wall that a beam has reached while exploring, and changing all the others changes nothing that the robot does. The test works out the beams from the wheels alone.
-- The robot keeps 792 bytes from tick to tick, with two bits for each wall. That leaves out its call stack (see NOTES.md).
+- The robot keeps 856 bytes from tick to tick, with two bits for each wall. That leaves out its call stack (see NOTES.md).
 - Reading the maze file and the options, the record of laps and pauses, the report and the exit codes.

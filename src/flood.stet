@@ -74,6 +74,9 @@ pub fn Flood.distance(self, cell: Cell) -> u16? {
   if @distances[cell] == dry { none } else { @distances[cell] }
 }
 
+// Whether it has settled without reaching the cell, which is then walled off from the targets.
+pub fn Flood.has_missed(self, cell: Cell) -> Bool { @is_settled() and @distance(cell) is none }
+
 // Puts a sighting on the map. Of the two cells beside a new wall, only the higher can have been
 // relying on the way through.
 pub fn Flood.record(edit self, edit map: WallMap, sighting: Sighting) {

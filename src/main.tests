@@ -104,7 +104,7 @@ test "the report tells of drives that the maze allows, and ends as a plain searc
   maze = recipe.build()
   if maze.goals.has(maze.start) { return }
 
-  Settings { acceleration, range, allowance } = build.settings()
+  Settings { acceleration, range, allowance, .. } = build.settings()
   accel = "{acceleration / 100}.{(acceleration % 100).zero_pad(2)}"
   with_tool(() => {
     outcome =

@@ -14,12 +14,12 @@ const legs_per_line = 16
 pub fn write(maze: Maze, settings: Settings, trial: Trial) -> Text {
   var sections: List<Text> = [introduction(maze, settings)]
   exploring = trial.laps.filter(lap => lap.stage is not :racing)
-  sections.push("EXPLORATION\n{exploring.map(lap => timeline(maze, lap)).join("")}")
+  sections.push("EXPLORATION\n{exploring.map(lap => timeline(maze, trial, lap)).join("")}")
   sections.push(exploration_map(maze, trial, exploring))
   sections.push(exploration_totals(maze, exploring))
 
   if trial.laps.first_where(lap => lap.stage is :racing) is some(race) {
-    sections.push("TIMED RUN\n{timeline(maze, race)}")
+    sections.push("TIMED RUN\n{timeline(maze, trial, race)}")
     sections.push(race_map(maze, trial, race))
   }
 
@@ -44,7 +44,7 @@ fn introduction(maze: Maze, settings: Settings) -> Text {
 }
 
 // A lap's drives and pauses, in order.
-fn timeline(maze: Maze, lap: Lap) -> Text {
+fn timeline(maze: Maze, trial: Trial, lap: Lap) -> Text {
   var text = "", step = 0, time = lap.start
   for pause in lap.pauses {
     text.add(drive_lines(maze.grid, time, lap.path[step..pause.step + 1]))
@@ -59,12 +59,14 @@ fn timeline(maze: Maze, lap: Lap) -> Text {
   text.add(drive_lines(maze.grid, time, lap.path[step..]))
 
   last = lap.path[lap.path.size - 1]
-  ending = if maze.goals.has(last) {
-    "reaches the goal"
-  } else if lap.stage is :returning {
-    "is back at the start"
-  } else {
-    "gives up"
+  ending = match lap.stage {
+    :seeking | :racing => if maze.goals.has(last) { "reaches the goal" } else { "gives up" }
+    :returning => "is back at the start"
+    :searching => if trial.robot.is_sure {
+      "is sure of its route"
+    } else {
+      "runs out of search time"
+    }
   }
 
   text + entry(lap.end, last, ending)

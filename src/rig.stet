@@ -6,11 +6,17 @@ import ./grid { Cell, Heading, Slot, Walk, a_step_goes_along }
 import ./maze { Maze }
 import ./pilot { Pilot, turn_length }
 import ./robot { Allowance, Robot, Step }
+import ./search_limit { SearchLimit }
 import ./units { Acceleration, quarter_turn }
 import ./wall_map { WallMap }
 import ./wiring { Sighting, Wheels }
 
-pub data Settings { acceleration: Acceleration, range: SensorRange, allowance: Allowance }
+pub data Settings {
+  acceleration: Acceleration,
+  range: SensorRange,
+  allowance: Allowance,
+  search_limit: SearchLimit = :seconds(0),
+}
 
 pub type Rig {
   pub readonly maze: Maze,
@@ -33,7 +39,12 @@ pub type Rig {
   claim every method { @maze == old @maze and @settings() == (old self).settings() }
 
 pub spec fn Rig.settings(self) -> Settings {
-  Settings { acceleration: @body.acceleration, range: @body.range, allowance: @robot.allowance }
+  Settings {
+    acceleration: @body.acceleration,
+    range: @body.range,
+    allowance: @robot.allowance,
+    search_limit: @robot.search_limit,
+  }
 }
 
 pub fn Rig.new(maze: Maze, settings: Settings) -> Rig {
@@ -44,7 +55,10 @@ pub fn Rig.new(maze: Maze, settings: Settings) -> Rig {
   Rig {
     maze,
     body: Body.new(maze.start, settings.acceleration, settings.range),
-    robot: Robot.new(maze.grid, maze.start, maze.goals, settings.acceleration, settings.allowance),
+    robot: Robot.new(
+      maze.grid, maze.start, maze.goals, settings.acceleration, settings.allowance,
+      settings.search_limit,
+    ),
   }
 }
 
@@ -96,6 +110,7 @@ fn look(body: Body, maze: Maze, edit sightings: List<Sighting>, edit robot: Robo
   claim robot.start == old robot.start
     and robot.goals == old robot.goals
     and robot.allowance == old robot.allowance
+    and robot.search_limit == old robot.search_limit
     and robot.pilot == old robot.pilot
 
   body.sense(maze, edit sightings)

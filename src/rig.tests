@@ -1,6 +1,6 @@
 import ./grid { cell_at, column_of, max_slots, row_of }
 import ./robot { Stage }
-import ./samples { Build, Recipe }
+import ./samples { Build, Recipe, ShortLimit, limit_of }
 import ./units { cell_length, millimeter, quarter_turn }
 
 // Follows the robot by its wheels alone, and works out which walls its beams fall on. It uses
@@ -88,14 +88,16 @@ fn known_count(map: WallMap) -> Int {
 test "it knows just the walls that a beam has reached, and the rest make no difference" (
   recipe: Recipe,
   build: Build,
+  seconds: ShortLimit?,
 ) {
   maze = recipe.build()
-  surveyed = survey(maze, build.settings())
+  settings = build.settings(each(:seconds(0), limit_of(seconds)))
+  surveyed = survey(maze, settings)
 
   var altered = copy maze
   for slot in 0..max_slots {
     if not surveyed.lit.has(slot) { altered.walls[slot] = not maze.walls[slot] }
   }
 
-  expect survey(altered, build.settings()) == surveyed
+  expect survey(altered, settings) == surveyed
 }

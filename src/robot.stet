@@ -3,11 +3,13 @@ part proofs/robot
 
 import ./cell_set { CellSet }
 import ./cell_table { CellTable, blank_table, changed_cells, changes_add_up }
+import ./choice { Choice, Look }
 import ./flood { Flood, a_known_way_is_wet, dry_is_cut_off }
 import ./grid { Cell, Grid, Heading, Slot, a_step_goes_along, ahead_is_along }
 import ./pilot { Pilot }
 import ./route { Leg, Route, a_best_leg_is_found, a_known_way_has_a_time }
-import ./units { Acceleration }
+import ./search_limit { SearchLimit }
+import ./units { Acceleration, ticks_per_second }
 import ./wall_map {
   Wall, WallMap, a_step_keeps_the_way, a_target_leads_to_itself, learning_keeps_the_way,
   news_leaves_less_unknown,
@@ -15,16 +17,28 @@ import ./wall_map {
 import ./wiring { Sighting, Wheels }
 
 // The size of a Robot, which is the same for every maze. A test measures it.
-pub const memory_bytes = 792
+pub const memory_bytes = 856
 
 // How many cells the planner may repair in a tick.
 pub type Allowance = Int where it >= 1
 
-pub type Stage = seeking | returning | racing | finished | gave_up
+// A search goes round three stages: timing the quickest known route, choosing a wall on one that
+// might beat it, and looking at that wall. The way home from a search is `returning` again.
+pub type Stage = seeking | returning | timing | choosing | looking | racing | finished | gave_up
+
+pub fn Stage.is_search(self) -> Bool { self is :timing | :choosing | :looking }
 
 // Only one plan is needed at a time, so they share their memory. The Leg is the part of the
 // present straight that the pilot hasn't been given yet.
-type Task = seeking(Flood) | returning(Flood) | racing(Route, Leg) | finished | gave_up
+type Task =
+  | seeking(Flood)
+  | returning(Flood)
+  | timing(Route)
+  | choosing(Choice)
+  | looking(Flood, Look)
+  | racing(Route, Leg)
+  | finished
+  | gave_up
 
 pub type Robot {
   pub readonly map: WallMap,
@@ -32,6 +46,9 @@ pub type Robot {
   pub readonly start: Cell,
   pub readonly goals: CellSet,
   pub readonly allowance: Allowance,
+  pub readonly search_limit: SearchLimit,
+  pub readonly clock: u32 = 0,  // In ticks. It runs only while there's a limit still to reach.
+  pub readonly is_sure: Bool = false,
   task: Task,
 }
   claim if @task is :seeking(flood) { flood.is_sound(@map, @goals) }
@@ -52,7 +69,10 @@ pub type Robot {
   claim if @task is :gave_up { @map.cuts_off(@start, @goals) }
 
   claim every method {
-    @start == old @start and @goals == old @goals and @allowance == old @allowance
+    @start == old @start
+      and @goals == old @goals
+      and @allowance == old @allowance
+      and @search_limit == old @search_limit
   }
 
 // What the robot did in a tick. It's paused if it stood still because its plan wasn't ready.
@@ -64,6 +84,7 @@ pub fn Robot.new(
   goals: CellSet,
   acceleration: Acceleration,
   allowance: Allowance,
+  search_limit: SearchLimit,
 ) -> Robot {
   proof a_target_leads_to_itself(WallMap.new(grid), start, CellSet.of(start))
   Robot {
@@ -72,6 +93,7 @@ pub fn Robot.new(
     start,
     goals,
     allowance,
+    search_limit,
     task: :seeking(Flood.new(goals)),
   }
 }
@@ -80,6 +102,9 @@ pub fn Robot.stage(self) -> Stage {
   match @task {
     :seeking(_) => :seeking
     :returning(_) => :returning
+    :timing(_) => :timing
+    :choosing(_) => :choosing
+    :looking(_, _) => :looking
     :racing(_, _) => :racing
     :finished => :finished
     :gave_up => :gave_up
@@ -88,13 +113,25 @@ pub fn Robot.stage(self) -> Stage {
 
 pub fn Robot.is_over(self) -> Bool { @task is :finished | :gave_up }
 
-pub spec fn Robot.is_exploring(self) -> Bool { @task is :seeking(_) | :returning(_) }
+pub fn Robot.is_out_of_time(self) -> Bool {
+  @search_limit is :seconds(seconds) and @clock >= Int(seconds) * ticks_per_second
+}
+
+pub fn Robot.has_to_search(self) -> Bool { not @is_sure and not @is_out_of_time() }
+
+pub spec fn Robot.is_exploring(self) -> Bool {
+  @task is :seeking(_) | :returning(_) | :looking(_, _)
+}
 
 // The stages come in order, and each ends at rest in the right place.
 pub spec fn Robot.may_move_on_to(self, next: Stage) -> Bool {
   @pilot.is_at_rest() and match (@stage(), next) {
     (:seeking, :returning) | (:racing, :finished) => @goals.has(@pilot.stop)
-    (:returning, :racing) => @pilot.stop == @start
+    (:returning, :racing) => @pilot.stop == @start and not @has_to_search()
+    (:returning, :timing) => @pilot.stop == @start and @has_to_search()
+    (:timing, :choosing) | (:choosing, :looking) | (:looking, :timing) => @has_to_search()
+    (:timing | :choosing | :looking, :returning) => @pilot.stop != @start
+    (:timing | :choosing | :looking, :racing) => @pilot.stop == @start
     (:seeking, :gave_up) => true
     else => false
   }
@@ -108,15 +145,20 @@ pub spec fn Robot.needs_a_sighting(self) -> Bool {
 // The planner's number for each cell. There's no plan once the trial is over.
 pub spec fn Robot.plan(self) -> CellTable {
   match @task {
-    :seeking(flood) | :returning(flood) => flood.distances
-    :racing(route, _) => route.ticks
+    :seeking(flood) | :returning(flood) | :looking(flood, _) => flood.distances
+    :timing(route) | :racing(route, _) => route.ticks
+    :choosing(choice) => choice.route.ticks
     :finished | :gave_up => @blank_plan()
   }
 }
 
 // The plan as it was when this stage began.
 pub spec fn Robot.blank_plan(self) -> CellTable {
-  blank_table(if @task is :returning(_) { CellSet.of(@start) } else { @goals })
+  blank_table(match @task {
+    :returning(_) => CellSet.of(@start)
+    :looking(_, look) => CellSet.of(look.cell)
+    else => @goals
+  })
 }
 
 // How many cells of the plan have changed, apart from clearing it for a new stage.
@@ -155,6 +197,12 @@ pub fn Robot.see(edit self, sighting: Sighting) {
 
   match edit @task {
     :seeking(flood) | :returning(flood) => flood.record(edit @map, sighting)
+    :looking(flood, look) => {
+      look.note(@map, sighting)
+      flood.record(edit @map, sighting)
+    }
+    // It's standing where it has already looked, so there's nothing new to see.
+    :timing(_) | :choosing(_) => {}
     // The timed run is planned and driven on the map as it was when exploring ended.
     :racing(_, _) | :finished | :gave_up => {}
   }
@@ -202,7 +250,10 @@ pub fn Robot.tick(edit self) -> Step {
   is_ready = @is_plan_ready()
   if is_ready { @steer() }
 
-  is_paused = not is_ready and @pilot.is_at_rest()
+  if @search_limit is :seconds(_) and not @is_out_of_time() { @clock += 1 }
+
+  // Timing and choosing give no move even when they're done, so it waits through all of them.
+  is_paused = @pilot.is_at_rest() and (not is_ready or @task is :timing(_) | :choosing(_))
   Step { wheels: @pilot.tick(), repairs, is_paused }
 }
 
@@ -222,19 +273,40 @@ fn Robot.start_next_task(edit self) {
   proof a_target_leads_to_itself(@map, @pilot.stop, @goals)
   match @task {
     :seeking(_) if @goals.has(@pilot.stop) => @task = :returning(Flood.new(CellSet.of(@start)))
-    :seeking(flood) if flood.is_settled() and flood.distance(@start) is none => {
+    :seeking(flood) if flood.has_missed(@start) => {
       proof dry_is_cut_off(flood, @map, @goals, @start)
       @task = :gave_up
     }
-    :returning(_) if @pilot.stop == @start => {
-      proof ahead_is_along(@start, @start, @pilot.heading)
-      route = Route.new(@goals, @pilot.drive.acceleration)
-      @task = :racing(route, Leg { heading: @pilot.heading, cells: 0 })
+    :returning(_) if @pilot.stop == @start => @task = if @has_to_search() {
+      :timing(@new_route())
+    } else {
+      @task_after_search()
     }
+    :choosing(choice) if choice.is_settled() and choice.look() is none => {
+      @task = @task_after_search()
+      @is_sure = true
+    }
+    :timing(_) | :choosing(_) | :looking(_, _) if @is_out_of_time() => @task = @task_after_search()
+    :timing(route) if route.is_settled() => {
+      choice = Choice.new(@start, @goals, route.acceleration, route.ticks[@start], @pilot.stop)
+      @task = :choosing(choice)
+    }
+    :choosing(choice) if choice.is_settled() and choice.look() is some(look) =>
+      @task = :looking(Flood.new(CellSet.of(look.cell)), look)
+    :looking(flood, look) if look.is_over(@map) or flood.has_missed(@start) =>
+      @task = :timing(@new_route())
     :racing(_, _) if @goals.has(@pilot.stop) => @task = :finished
     else => {}
   }
 }
+
+fn Robot.task_after_search(self) -> Task {
+  if @pilot.stop != @start { return :returning(Flood.new(CellSet.of(@start))) }
+  proof ahead_is_along(@start, @start, @pilot.heading)
+  :racing(@new_route(), Leg { heading: @pilot.heading, cells: 0 })
+}
+
+fn Robot.new_route(self) -> Route { Route.new(@goals, @pilot.drive.acceleration) }
 
 // Spends the allowance, and returns how many repairs it made.
 fn Robot.think(edit self) -> Int {
@@ -270,16 +342,18 @@ fn Robot.repair_one(edit self) -> Bool {
   claim if result { @thinking_left() < (old self).thinking_left() } else { self == old self }
 
   match edit @task {
-    :seeking(flood) | :returning(flood) => flood.repair_one(@map)
-    :racing(route, _) => route.repair_one(@map)
+    :seeking(flood) | :returning(flood) | :looking(flood, _) => flood.repair_one(@map)
+    :timing(route) | :racing(route, _) => route.repair_one(@map)
+    :choosing(choice) => choice.repair_one(@map)
     :finished | :gave_up => false
   }
 }
 
 fn Robot.is_plan_ready(self) -> Bool {
   match @task {
-    :seeking(flood) | :returning(flood) => flood.is_settled()
-    :racing(route, _) => route.is_settled()
+    :seeking(flood) | :returning(flood) | :looking(flood, _) => flood.is_settled()
+    :timing(route) | :racing(route, _) => route.is_settled()
+    :choosing(choice) => choice.is_settled()
     :finished | :gave_up => true
   }
 }
@@ -297,9 +371,20 @@ fn Robot.steer(edit self) {
   }
 
   proof if @has_further_to_go() { a_ready_plan_shows_the_way(self) }
+  is_out_of_time = @is_out_of_time()
   match edit @task {
     :seeking(flood) | :returning(flood) => {
       heading = flood.way_down(@map, @pilot.stop, @pilot.heading) else return
+      _ = @pilot.steer(@map, heading)
+    }
+    :looking(flood, look) => {
+      if is_out_of_time or look.is_over(@map) { return }
+      heading = if @pilot.stop == look.cell {
+        look.side
+      } else {
+        flood.way_down(@map, @pilot.stop, @pilot.heading) else return
+      }
+
       _ = @pilot.steer(@map, heading)
     }
     :racing(route, leg) => {
@@ -309,7 +394,7 @@ fn Robot.steer(edit self) {
       if @pilot.steer(@map, leg.heading) { leg.cells -= 1 }
       proof ahead_is_along(@pilot.stop, end, leg.heading)
     }
-    :finished | :gave_up => {}
+    :timing(_) | :choosing(_) | :finished | :gave_up => {}
   }
 
   proof a_step_keeps_the_way(@map, old @pilot.stop, @pilot.heading, @pilot.stop, @goals)

@@ -5,6 +5,7 @@ import ./drive { ticks_to_roll }
 import ./grid { Cell, Grid, Heading, cell_at, max_cells, max_slots }
 import ./maze { Maze }
 import ./rig { Settings }
+import ./search_limit { SearchLimit, Seconds }
 import ./units { Acceleration, cell_length, quarter_turn }
 import ./wall_map { WallMap }
 
@@ -59,14 +60,22 @@ pub fn file_of(maze: Maze) -> Text {
   text
 }
 
+// A small maze is searched in seconds, so a limit that matters is short.
+pub type ShortLimit = Seconds where it <= 60
+
+pub fn limit_of(seconds: ShortLimit?) -> SearchLimit {
+  if seconds is some(count) { :seconds(count) } else { :unlimited }
+}
+
 // Generated settings are mostly huge or tiny, so these keep to the range where they matter.
 pub data Build { acceleration: Acceleration, range: u8, allowance: u8 }
 
-pub fn Build.settings(self) -> Settings {
+pub fn Build.settings(self, search_limit: SearchLimit = :seconds(0)) -> Settings {
   Settings {
     acceleration: @acceleration,
     range: 90 + 10 * Int(@range),
     allowance: 1 + Int(@allowance),
+    search_limit,
   }
 }
 

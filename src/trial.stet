@@ -8,9 +8,12 @@ import ./robot { Robot, Stage, Step }
 // A stop for thought. `step` is the place in its lap's path.
 pub data Pause { start: Int, ticks: Int = 0, repairs: Int = 0, step: Size }
 
+// The robot's stages, as an onlooker sees them: all of a search is one.
+pub type LapStage = seeking | returning | searching | racing
+
 // One stage of the trial. Times are in ticks since the robot was switched on.
 pub data Lap {
-  stage: Stage,
+  stage: LapStage,
   start: Int,
   end: Int,
   path: List<Cell>,
@@ -31,6 +34,7 @@ pub fn run(maze: Maze, settings: Settings) -> Trial {
   claim result.body.acceleration == settings.acceleration
     and result.body.range == settings.range
     and result.robot.allowance == settings.allowance
+    and result.robot.search_limit == settings.search_limit
 
   // The robot's map is never wrong.
   claim is_true_map(result.robot.map, maze)
@@ -62,8 +66,7 @@ pub fn run(maze: Maze, settings: Settings) -> Trial {
 
     from = rig.body.cell
     step = rig.tick() catch crash { panic("the robot crashed: {crash.message}") }
-    stage = rig.robot.stage()
-    if rig.robot.is_over() {
+    stage = lap_stage(rig.robot.stage()) else {
       proof ends_rightly(rig)
       return Trial { laps, robot: rig.robot, body: rig.body }
     }
@@ -75,6 +78,14 @@ pub fn run(maze: Maze, settings: Settings) -> Trial {
 
     laps[laps.size - 1].record(step, rig.body.cell)
   }
+}
+
+table lap_stage(stage: Stage) -> LapStage? {
+  :seeking                         => :seeking
+  :returning                       => :returning
+  :timing or :choosing or :looking => :searching
+  :racing                          => :racing
+  :finished or :gave_up            => none
 }
 
 // Adds a tick, which ended with the body in this cell.

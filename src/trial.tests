@@ -1,6 +1,10 @@
 import ./grid { Grid, Heading, cell_at }
 import ./maze as mazes
-import ./samples { Build, Recipe, plain_best_time, plain_distances }
+import ./drive { ticks_to_roll }
+import ./units { cell_length }
+import ./samples {
+  Build, Recipe, ShortLimit, limit_of, plain_best_time, plain_distances, plain_hoped_time,
+}
 
 test "it gets there and back, unless a plain search finds no way" (recipe: Recipe, build: Build) {
   maze = recipe.build()
@@ -82,5 +86,75 @@ test "so it is in a full-size maze, at the extremes of each setting" {
     acceleration: each(50, 5000),
     range: each(90, Int.max_value()),
     allowance: each(1, Int.max_value()),
+  })
+}
+
+fn Trial.race_time(self) -> Int {
+  race = @laps[@laps.size - 1]
+  race.end - (race.set_off else panic("the start isn't a goal"))
+}
+
+fn expect_sound_search(maze: Maze, settings: Settings) {
+  plain = run(maze, Settings { ..settings, search_limit: :seconds(0) })
+  trial = run(maze, settings)
+  expect trial.laps.first_items(2) == plain.laps.first_items(2)
+  expect trial.robot.stage() == plain.robot.stage()
+  if plain.robot.stage() is :gave_up { return }
+
+  deadline = if settings.search_limit is :seconds(count) {
+    100 * Int(count)
+  } else {
+    Int.max_value()
+  }
+
+  if plain.laps[1].end >= deadline {
+    expect trial.laps == plain.laps and not trial.robot.is_sure
+    return
+  }
+
+  search = trial.laps[2]
+  way_home: List<LapStage> = if search.path.last() == maze.start { [] } else { [:returning] }
+  expect trial.laps[2..].map(lap => lap.stage) == [:searching] + way_home + [:racing]
+  expect trial.laps[trial.laps.size - 1].path[0] == maze.start
+
+  (map, acceleration, time) = (trial.robot.map, settings.acceleration, trial.race_time())
+  expect time == plain_best_time(maze, acceleration, (cell, side) => map.known_exit(cell, side))
+  expect time <= plain.race_time()
+  if trial.robot.is_sure {
+    expect search.end <= deadline and time == plain_hoped_time(maze, acceleration, map)
+    expect time == plain_best_time(maze, acceleration, (cell, side) => maze.exit(cell, side))
+  } else {
+    // It has one straight to finish at most.
+    expect 0 <= search.end - deadline <= ticks_to_roll(15 * cell_length, acceleration) + 1
+  }
+
+  if plain.race_time() == plain_hoped_time(maze, acceleration, plain.robot.map) {
+    expect search.path == [maze.start] and map == plain.robot.map
+  }
+}
+
+test "a search keeps the first trip, and ends sure or out of time with no slower a run" (
+  recipe: Recipe,
+  build: Build,
+  seconds: ShortLimit?,
+) {
+  maze = recipe.build()
+  if not maze.goals.has(maze.start) { expect_sound_search(maze, build.settings(limit_of(seconds))) }
+}
+
+test "so it does in a full-size maze, whenever the time runs out" {
+  recipe = Recipe {
+    grid: Grid { width: 16, height: 16 },
+    seed: each(1, 2, 3),
+    opened: 15,
+    blocked: 20,
+    has_two_goals: false,
+  }
+
+  expect_sound_search(recipe.build(), Settings {
+    acceleration: 400,
+    range: each(90, Int.max_value()),
+    allowance: each(1, Int.max_value()),
+    search_limit: each(:seconds(20), :seconds(45), :seconds(70), :unlimited),
   })
 }

@@ -15,8 +15,9 @@ pub spec fn Robot.work_left(self) -> (Int, Int, (Int, Int, Int), (Int, Int, Int)
 
 spec fn Robot.stages_left(self) -> Int {
   match @task {
-    :seeking(_) => 3
-    :returning(_) => 2
+    :seeking(_) => 5
+    :returning(_) => if @has_to_search() { 4 } else { 2 }
+    :timing(_) | :choosing(_) | :looking(_, _) => 3
     :racing(_, _) => 1
     :finished | :gave_up => 0
   }
@@ -24,8 +25,9 @@ spec fn Robot.stages_left(self) -> Int {
 
 spec fn Robot.thinking_left(self) -> (Int, Int, Int) {
   match @task {
-    :seeking(flood) | :returning(flood) => flood.work_left(@map)
-    :racing(route, _) => route.work_left()
+    :seeking(flood) | :returning(flood) | :looking(flood, _) => flood.work_left(@map)
+    :timing(route) | :racing(route, _) => route.work_left()
+    :choosing(choice) => choice.route.work_left()
     :finished | :gave_up => (0, 0, 0)
   }
 }
@@ -38,18 +40,31 @@ spec fn Robot.steering_left(self) -> (Int, Int, Int) {
       0,
       Int(not flood.leads_down(@map, @pilot.stop, @pilot.heading)),
     )
+    :looking(flood, look) => (
+      flood.distances[@pilot.stop],
+      0,
+      Int(
+        if @pilot.stop == look.cell {
+          @pilot.heading != look.side
+        } else {
+          not flood.leads_down(@map, @pilot.stop, @pilot.heading)
+        }
+      ),
+    )
     :racing(route, leg) =>
       (route.ticks[leg.end(@pilot.stop)], leg.cells, Int(leg.heading != @pilot.heading))
-    :finished | :gave_up => (0, 0, 0)
+    :timing(_) | :choosing(_) | :finished | :gave_up => (0, 0, 0)
   }
 }
 
 // Whether the task is one that `start_next_task` would leave as it is.
 spec fn Robot.has_further_to_go(self) -> Bool {
   match @task {
-    :seeking(flood) =>
-      not @goals.has(@pilot.stop) and not (flood.is_settled() and flood.distance(@start) is none)
+    :seeking(flood) => not @goals.has(@pilot.stop) and not flood.has_missed(@start)
     :returning(_) => @pilot.stop != @start
+    :timing(_) | :choosing(_) => not @is_out_of_time() and not @is_plan_ready()
+    :looking(flood, look) =>
+      not @is_out_of_time() and not look.is_over(@map) and not flood.has_missed(@start)
     :racing(_, _) => not @goals.has(@pilot.stop)
     :finished | :gave_up => false
   }
@@ -61,8 +76,10 @@ proof fn a_ready_plan_shows_the_way(robot: Robot) {
     :seeking(flood) | :returning(flood) => any heading: Heading {
       flood.leads_down(robot.map, robot.pilot.stop, heading)
     }
+    :looking(flood, look) => robot.pilot.stop == look.cell
+      or any heading: Heading { flood.leads_down(robot.map, robot.pilot.stop, heading) }
     :racing(route, _) => route.best_leg(robot.map, robot.pilot.stop) is not none
-    :finished | :gave_up => true
+    :timing(_) | :choosing(_) | :finished | :gave_up => true
   }
 
   (map, stop, home) = (robot.map, robot.pilot.stop, CellSet.of(robot.start))
@@ -71,6 +88,10 @@ proof fn a_ready_plan_shows_the_way(robot: Robot) {
   }
 
   if robot.task is :returning(flood) { a_known_way_is_wet(flood, map, home, stop, robot.start) }
+  if robot.task is :looking(flood, look) {
+    a_known_way_is_wet(flood, map, CellSet.of(look.cell), stop, robot.start)
+  }
+
   if robot.task is :racing(route, _) {
     a_known_way_has_a_time(route, map, robot.goals, stop)
     a_best_leg_is_found(route, map, robot.goals, stop)
