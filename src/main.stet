@@ -1,4 +1,4 @@
-// mouse MAZE [--accel A] [--range MM] [--think CELLS] [--brief]
+// mouse MAZE [--accel A] [--range MM] [--think CELLS] [--search SECONDS] [--brief]
 import cli
 import io
 import system
@@ -7,6 +7,7 @@ import ./maze as mazes
 import ./report
 import ./rig { Settings }
 import ./robot { Allowance }
+import ./search_limit { SearchLimit }
 import ./trial
 
 const exit_unreachable: u8 = 1
@@ -26,11 +27,17 @@ data Options {
   accel: MetricAcceleration = 4,  // how hard the wheels speed up and brake, in m/s²
   range: SensorRange = 270,       // how far the sensors see, in mm. A cell is 180 mm
   think: Allowance = 4,           // how many cells the planner may repair in each 10 ms tick
-  brief: Bool,                    // print only the result
+  // search for a quicker route until this time, up to 3600, or all
+  search: SearchLimit = :seconds(0),
+  brief: Bool,  // print only the result
 }
 
 Options is cli.Cli {
-  maze as "MAZE", accel as "--accel A", range as "--range MM", think as "--think CELLS"
+  maze as "MAZE",
+  accel as "--accel A",
+  range as "--range MM",
+  think as "--think CELLS",
+  search as "--search SECONDS"
 }
 
 fn read_maze(file: cli.FileOrDash) -> mazes.Maze {
@@ -55,6 +62,7 @@ fn main() -> u8 {
     acceleration: u16(options.accel.units),
     range: options.range,
     allowance: options.think,
+    search_limit: options.search,
   }
 
   outcome = trial.run(maze, settings)

@@ -2,11 +2,12 @@
 import server/scenarios { CommandResult, run_command, write_file }
 import ./grid { Cell, Heading, column_of, row_of }
 import ./picture { cell_name }
-import ./samples { Build, Recipe, file_of, plain_distances }
+import ./samples { Build, Recipe, ShortLimit, file_of, limit_of, plain_distances }
 
 const small: Str = embed "../mazes/small.txt"
 const sealed: Str = embed "../mazes/sealed.txt"
 const detour: Str = embed "../mazes/detour.txt"
+const contest: Str = embed "../mazes/contest.txt"
 const small_report: Str = embed "../test/small.out"
 
 const sure = "Sure: no route in this maze is quicker.\n"
@@ -75,6 +76,120 @@ test "--brief prints only the result" with scenarios {
   })
 }
 
+test "a search finds the quicker route, if there's time" with scenarios {
+  with_tool(() => {
+    expect run_command("- --search {each(0, 1)} --brief", input: detour)
+      == CommandResult { stdout: unsure_of_detour }
+    expect run_command("- --search {each("600", "3600", "all")} --brief", input: detour)
+      == CommandResult {
+        stdout: "Timed run: 3.93 s for 10 cells and 4 turns, at up to 1.45 m/s.\n" + sure,
+      }
+  })
+}
+
+test "an unreachable goal gets no search" with scenarios {
+  with_tool(() => {
+    expect run_command("sealed --search all") == run_command("sealed")
+    expect run_command("sealed --search all --brief")
+      == CommandResult { exit_code: 1, stdout: unreachable }
+  })
+}
+
+// Returns the exploration's timeline from where the robot first gets home.
+fn search_lines(options: Str, maze: Str) -> List<Text> {
+  sections = run_command("- {options}", input: maze).stdout.split_text("\n\n").list()
+  lines = sections[1].lines().map(line => line.words().list().join(" "))
+  home = lines.find_where(line => line.ends_with("is back at the start")) else panic("it got lost")
+  copy lines[home..]
+}
+
+test "it goes from one look to the next, and then home" with scenarios {
+  with_tool(() => {
+    expect search_lines("--search all", detour) == [
+      "11.26 s F1 is back at the start",
+      "11.26 s F1 thinks for 0.38 s, repairing 151 cells",
+      "11.64 s F1 drives N3",
+      "12.72 s F4 thinks for 0.37 s, repairing 143 cells",
+      "13.09 s F4 drives S1 W3 N1",
+      "15.51 s C4 thinks for 0.31 s, repairing 120 cells",
+      "15.82 s C4 is sure of its route",
+      "15.82 s C4 thinks for 0.05 s, repairing 20 cells",
+      "15.87 s C4 drives E1 S1 E2 S2",
+      "18.89 s F1 is back at the start",
+    ]
+
+    expect run_command("- --search all", input: detour).stdout.contains(
+      "Visited 15 of 24 cells in 18.89 s.\nPaused 6 times, for 1.21 s in all.\nMade 587 repairs"
+    )
+  })
+}
+
+test "out of time, it finishes its move or breaks off its thought, and goes home" with scenarios {
+  with_tool(() => {
+    expect search_lines("--search 12", detour)[2..] == [
+      "11.64 s F1 drives N2",
+      "12.58 s F3 runs out of search time",
+      "12.58 s F3 thinks for 0.05 s, repairing 20 cells",
+      "12.63 s F3 drives S2",
+      "13.57 s F1 is back at the start",
+    ]
+
+    expect search_lines("--search 13", detour)[4] == "13.00 s F4 runs out of search time"
+  })
+}
+
+test "a robot that's already sure doesn't set out" with scenarios {
+  with_tool(() => {
+    expect search_lines("--search all", small) == [
+      "13.66 s A1 is back at the start",
+      "13.66 s A1 thinks for 0.28 s, repairing 112 cells",
+      "13.94 s A1 is sure of its route",
+    ]
+  })
+}
+
+test "it searches if it's home a tick before the limit, and not if it's home on it" with scenarios {
+  with_tool(() => {
+    expect search_lines("--accel 12 --search 8", small) == [
+      "7.99 s A1 is back at the start",
+      "7.99 s A1 thinks for 0.01 s, repairing 4 cells",
+      "8.00 s A1 runs out of search time",
+    ]
+
+    expect search_lines("--accel 5 --range 90 --think 1 --search 15", small)
+      == ["15.00 s A1 is back at the start"]
+  })
+}
+
+test "a place that it wanted to see may be walled off" with scenarios {
+  maze = """
+    o---o---o---o---o---o---o
+    |   | G |   |   |     G |
+    o---o   o---o---o   o---o
+    |       |   |         S |
+    o---o---o---o---o---o---o
+    """
+
+  with_tool(() => {
+    expect run_command("- --search all --range 90 --think 1 --brief", input: maze)
+      == CommandResult {
+        stdout: "Timed run: 1.77 s for 3 cells and 2 turns, at up to 0.84 m/s.\n" + sure,
+      }
+  })
+}
+
+test "in the contest maze, it's sure and home by 400 s" with scenarios {
+  with_tool(() => {
+    expect run_command("- --search all --brief", input: contest) == CommandResult {
+      stdout: "Timed run: 19.19 s for 48 cells and 23 turns, at up to 2.24 m/s.\n" + sure,
+    }
+
+    lines = search_lines("--search all", contest)
+    (time, event) = lines[lines.size - 1].cut(' ')
+    expect event == "s A1 is back at the start" and time.to_float() is some(home) and home <= 400
+  })
+}
+
 // Drives the legs in a part of the report through the real maze, from its start, and checks the
 // cell that each line names. Returns each cell that it leaves and its heading, and where it ends.
 fn retrace(maze: mazes.Maze, timeline: Str) -> (List<(Cell, Heading)>, Cell) {
@@ -100,15 +215,19 @@ fn retrace(maze: mazes.Maze, timeline: Str) -> (List<(Cell, Heading)>, Cell) {
 test "the report tells of drives that the maze allows, and ends as a plain search does" (
   recipe: Recipe,
   build: Build,
+  seconds: ShortLimit?,
 ) with scenarios {
   maze = recipe.build()
   if maze.goals.has(maze.start) { return }
 
   Settings { acceleration, range, allowance, .. } = build.settings()
   accel = "{acceleration / 100}.{(acceleration % 100).zero_pad(2)}"
+  search = each("", " --search {limit_of(seconds)}")
   with_tool(() => {
-    outcome =
-      run_command("- --accel {accel} --range {range} --think {allowance}", input: file_of(maze))
+    outcome = run_command(
+      "- --accel {accel} --range {range} --think {allowance}{search}",
+      input: file_of(maze),
+    )
     sections = outcome.stdout.split_text("\n\n").list()
     expect sections[0].contains(
       "at {accel} m/s², senses {range} mm\nBrain   repairs {allowance} cell"
@@ -123,6 +242,12 @@ test "the report tells of drives that the maze allows, and ends as a plain searc
     (race, finish) = retrace(maze, sections[4].trim_prefix("TIMED RUN\n"))
     expect outcome.exit_code == 0 and end == maze.start and maze.goals.has(finish)
     expect sections[6].contains(" for {race.size} cell")
+
+    // Passing through a goal or the start in a search is no event.
+    endings =
+      sections[1].count("is sure of its route") + sections[1].count("runs out of search time")
+    expect sections[1].count("reaches the goal") == 1 and endings <= Int(not search.is_empty())
+    expect sections[1].count("is back at the start") <= 1 + endings
 
     drawing = sections[5].lines()
     for (cell, heading) in race[1..] {
@@ -147,6 +272,13 @@ test "bad input exits with 2" with scenarios {
       == refusal("--accel must be 0.5 to 50 (see --help)")
     expect run_command("small --range 89") == refusal("--range must be at least 90 (see --help)")
     expect run_command("small --think 0") == refusal("--think must be at least 1 (see --help)")
+  })
+}
+
+test "a bad search limit exits with 2" with scenarios {
+  with_tool(() => {
+    expect run_command("small --search={each("3601", "65536", "-1", "1.5", "ALL", "")}")
+      == refusal("--search must be a whole number from 0 to 3600, or all (see --help)")
   })
 }
 

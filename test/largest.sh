@@ -42,6 +42,12 @@ for accel in 0.5 50; do
 
       "$PROGRAM" "$(dirname "$0")/../mazes/contest.txt" "$@" > out
       grep -q '^Timed run: ' out
+
+      for maze in longest "$(dirname "$0")/../mazes/contest.txt"; do
+        "$PROGRAM" "$maze" "$@" --search all > out
+        grep -q 'is sure of its route$' out
+        grep -q '^Sure: ' out
+      done
     done
   done
 done
