@@ -2,7 +2,7 @@
 //
 // The robot stops to turn, so a route is a series of legs, each a quarter turn and then a straight
 // from rest to rest. A leg's time depends only on its length, so one number a cell is enough.
-part proofs/route
+part proofs/route, proofs/sure
 
 import ./cell_set { CellSet }
 import ./cell_table {
@@ -15,6 +15,7 @@ import ./grid {
 }
 import ./units { Acceleration, cell_length, quarter_turn }
 import ./wall_map { WallMap, straights_go_both_ways }
+import ./wiring { Sighting }
 
 pub data Leg { heading: Heading, cells: u8 }
 
@@ -144,6 +145,44 @@ pub spec fn Route.is_best_end(self, map: WallMap, from: Cell, end: Cell, heading
 pub spec fn is_route(legs: [Leg], map: WallMap, from: Cell, goals: CellSet) -> Bool {
   leg = legs.first() else return goals.has(from)
   leg.is_clear(map, from) and is_route(legs[1..], map, leg.end(from), goals)
+}
+
+// Some legs, of any number.
+pub spec data Run { legs: List<Leg> }
+
+pub spec fn run_time(legs: [Leg], acceleration: Acceleration) -> Int {
+  legs.sum(leg => leg_time(leg.cells, acceleration))
+}
+
+// Whether some route through known passages takes no longer than this.
+pub spec fn can_finish(
+  map: WallMap,
+  from: Cell,
+  goals: CellSet,
+  acceleration: Acceleration,
+  time: Int,
+) -> Bool {
+  opaque
+
+  any run: Run {
+    is_route(run.legs, map, from, goals) and run_time(run.legs, acceleration) <= time
+  }
+}
+
+// What it is to be sure: no route would be quicker even if every unsensed wall were a gap.
+pub spec fn shows_the_quickest(
+  map: WallMap,
+  from: Cell,
+  goals: CellSet,
+  acceleration: Acceleration,
+) -> Bool {
+  opaque
+
+  every time: Int {
+    if can_finish(map.hopeful(), from, goals, acceleration, time) {
+      can_finish(map, from, goals, acceleration, time)
+    }
+  }
 }
 
 fn Route.offer(edit self, cell: Cell, ticks: Int) {

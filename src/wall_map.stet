@@ -51,6 +51,11 @@ pub fn WallMap.record(edit self, slot: Slot, is_wall: Bool) -> Bool {
 
 // Returns the map as it would be if every wall that hasn't been sensed were a gap.
 pub fn WallMap.hopeful(self) -> WallMap {
+  claim result.grid == @grid
+  claim every slot: Slot {
+    result.at(slot) == if @at(slot) is :closed { Wall.closed } else { Wall.open }
+  }
+
   WallMap { grid: @grid, bits: arrays.map(@bits, byte => with_gaps(byte)) }
 }
 
@@ -90,6 +95,13 @@ pub fn WallMap.possible_exit(self, cell: Cell, heading: Heading) -> Cell? {
 pub fn WallMap.known_exit(self, cell: Cell, heading: Heading) -> Cell? {
   edge = try @grid.edge(cell, heading)
   if @at(edge.slot) is :open { edge.to } else { none }
+}
+
+// Whether every passage that's known to be open on the other map is so on this one.
+pub spec fn WallMap.has_the_gaps_of(self, other: WallMap) -> Bool {
+  @grid == other.grid and every slot: Slot {
+    if other.at(slot) is :open { @at(slot) is :open }
+  }
 }
 
 // Whether there's a straight run from one cell to another, all known to be open.

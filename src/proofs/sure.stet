@@ -1,0 +1,138 @@
+// Why two settled tables tell whether the robot is sure, and why it then stays so.
+part of route
+
+// A settled table's time is that of the quickest route: one takes that long, and none takes less.
+pub proof fn times_are_exact(route: Route, map: WallMap, goals: CellSet, from: Cell) {
+  require route.is_sound(map, goals), route.is_settled()
+  claim every time: Int {
+    if can_finish(map, from, goals, route.acceleration, time) { route.ticks[from] <= time }
+  }
+
+  claim every time: Int {
+    if route.ticks[from] != unreached and route.ticks[from] <= time {
+      can_finish(map, from, goals, route.acceleration, time)
+    }
+  }
+
+  prove every run: Run {
+    if is_route(run.legs, map, from, goals) {
+      route.ticks[from] <= run_time(run.legs, route.acceleration)
+    }
+  } by {
+    no_route_is_quicker(route, map, goals, from, run.legs)
+  }
+
+  if route.ticks[from] != unreached { a_time_is_achieved(route, map, goals, from) }
+}
+
+proof fn a_time_is_achieved(route: Route, map: WallMap, goals: CellSet, from: Cell) {
+  require route.is_sound(map, goals), route.is_settled(), route.ticks[from] != unreached
+  claim can_finish(map, from, goals, route.acceleration, route.ticks[from])
+  decreases route.ticks[from]
+
+  if goals.has(from) {
+    a_goal_takes_no_time(map, from, goals, route.acceleration)
+  } else {
+    a_best_leg_is_found(route, map, goals, from)
+    if route.best_leg(map, from) is some(leg) {
+      a_time_is_achieved(route, map, goals, leg.end(from))
+      a_leg_adds_its_time(map, from, leg, goals, route.acceleration, route.ticks[leg.end(from)])
+    }
+  }
+}
+
+pub proof fn a_goal_takes_no_time(
+  map: WallMap,
+  from: Cell,
+  goals: CellSet,
+  acceleration: Acceleration,
+) {
+  claim if goals.has(from) { can_finish(map, from, goals, acceleration, 0) }
+
+  run = Run { legs: [] }
+  prove if goals.has(from) {
+    is_route(run.legs, map, from, goals) and run_time(run.legs, acceleration) == 0
+  }
+}
+
+pub proof fn a_leg_adds_its_time(
+  map: WallMap,
+  from: Cell,
+  leg: Leg,
+  goals: CellSet,
+  acceleration: Acceleration,
+  time: Int,
+) {
+  claim if leg.is_clear(map, from) and can_finish(map, leg.end(from), goals, acceleration, time) {
+    can_finish(map, from, goals, acceleration, time + leg_time(leg.cells, acceleration))
+  }
+
+  prove every run: Run {
+    if leg.is_clear(map, from)
+        and is_route(run.legs, map, leg.end(from), goals)
+        and run_time(run.legs, acceleration) <= time {
+      can_finish(map, from, goals, acceleration, time + leg_time(leg.cells, acceleration))
+    }
+  } by {
+    longer = Run { legs: [leg] + run.legs }
+    prove longer.legs[1..] == run.legs
+    prove is_route(longer.legs, map, from, goals)
+    prove run_time(longer.legs, acceleration)
+      == run_time(run.legs, acceleration) + leg_time(leg.cells, acceleration)
+  }
+}
+
+// Finding more passages never makes the quickest known route slower.
+pub proof fn more_gaps_are_no_slower(
+  fewer: WallMap,
+  more: WallMap,
+  from: Cell,
+  goals: CellSet,
+  acceleration: Acceleration,
+) {
+  require more.has_the_gaps_of(fewer)
+  claim every time: Int {
+    if can_finish(fewer, from, goals, acceleration, time) {
+      can_finish(more, from, goals, acceleration, time)
+    }
+  }
+
+  prove every run: Run {
+    if is_route(run.legs, fewer, from, goals) { is_route(run.legs, more, from, goals) }
+  } by {
+    more_gaps_keep_a_route(fewer, more, from, goals, run.legs)
+  }
+}
+
+proof fn more_gaps_keep_a_route(
+  fewer: WallMap,
+  more: WallMap,
+  from: Cell,
+  goals: CellSet,
+  legs: [Leg],
+) {
+  require more.has_the_gaps_of(fewer), is_route(legs, fewer, from, goals)
+  claim is_route(legs, more, from, goals)
+
+  if legs.first() is some(leg) {
+    more_gaps_keep_a_route(fewer, more, leg.end(from), goals, legs[1..])
+  }
+}
+
+// A sighting can only add to the known routes, and take from the hoped-for ones.
+pub proof fn learning_keeps_it_sure(
+  before: WallMap,
+  after: WallMap,
+  sighting: Sighting,
+  from: Cell,
+  goals: CellSet,
+  acceleration: Acceleration,
+) {
+  require after.has_learned(before, sighting)
+  claim if shows_the_quickest(before, from, goals, acceleration) {
+    shows_the_quickest(after, from, goals, acceleration)
+  }
+
+  more_gaps_are_no_slower(before, after, from, goals, acceleration)
+  more_gaps_are_no_slower(after.hopeful(), before.hopeful(), from, goals, acceleration)
+}
