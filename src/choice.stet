@@ -3,11 +3,17 @@
 // It plans the quickest run with unsensed walls taken as gaps. If that beats the quickest known
 // run, it follows the route a cell at a time, and picks the unsensed wall that's farthest from the
 // robot. The robot is likely to see the others on its way there, and so needs fewer of these plans.
+part proofs/choice
+
 import ./cell_set { CellSet }
-import ./grid { Cell, Heading, column_of, row_of }
-import ./route { Leg, Route }
+import ./cell_table { changed_cells, unreached }
+import ./grid { Cell, Heading, a_step_goes_along, ahead_is_along, column_of, row_of }
+import ./route {
+  Leg, Route, a_best_leg_is_found, a_goal_takes_no_time, a_leg_adds_its_time, can_finish,
+  shows_the_quickest, tables_tell_if_sure,
+}
 import ./units { Acceleration }
-import ./wall_map { WallMap }
+import ./wall_map { WallMap, a_step_keeps_the_way, a_target_leads_to_itself }
 import ./wiring { Sighting }
 
 // A wall to go and see, and the cells of the route that it's on.
@@ -34,6 +40,14 @@ pub type Choice {
   farthest: (Cell, Heading)? = none,
 }
 
+// The time to beat is that of the quickest known route, and the work so far is right.
+pub spec fn Choice.is_sound(self, map: WallMap, goals: CellSet) -> Bool {
+  @route.is_sound(map.hopeful(), goals)
+    and can_finish(map, @start, goals, @route.acceleration, @time_to_beat)
+    and not can_finish(map, @start, goals, @route.acceleration, @time_to_beat - 1)
+    and (@is_at_start() or @is_on_route(map, goals))
+}
+
 // `time_to_beat` is the start's number in a finished plan through known passages.
 pub fn Choice.new(
   start: Cell,
@@ -42,6 +56,13 @@ pub fn Choice.new(
   time_to_beat: u16,
   robot: Cell,
 ) -> Choice {
+  claim every map: WallMap {
+    if can_finish(map, start, goals, acceleration, time_to_beat)
+        and not can_finish(map, start, goals, acceleration, time_to_beat - 1) {
+      result.is_sound(map, goals)
+    }
+  }
+
   Choice {
     route: Route.new(goals, acceleration),
     start,
@@ -67,6 +88,18 @@ pub fn Choice.look(self) -> Look? {
 // Does one cell's work. Returns false if there was nothing to do. The map has to stay the same from
 // one call to the next.
 pub fn Choice.repair_one(edit self, map: WallMap) -> Bool {
+  claim changed_cells(old @route.ticks, @route.ticks) <= Int(result)
+  claim @start == old @start and @route.acceleration == old @route.acceleration
+
+  // It settles in the end, and then stays as it is.
+  claim result == not (old self).is_settled()
+  claim result or self == old self
+  claim every goals: CellSet {
+    if result and (old self).is_sound(map, goals) {
+      @is_sound(map, goals) and @work_left() < (old self).work_left()
+    }
+  }
+
   if @is_settled() { return false }
   if not @route.repair_one(map.hopeful()) { @follow(map) }
   true
@@ -74,14 +107,43 @@ pub fn Choice.repair_one(edit self, map: WallMap) -> Bool {
 
 // Goes one cell further along the route.
 fn Choice.follow(edit self, map: WallMap) {
-  hopeful = map.hopeful()
-  if @leg.cells == 0 { @leg = @route.best_leg(hopeful, @at) else return }
-  next = hopeful.known_exit(@at, @leg.heading) else return
+  proved require @route.is_settled(), not @is_settled()
+  claim @route == old @route and @start == old @start and @time_to_beat == old @time_to_beat
+  claim every goals: CellSet {
+    if (old self).is_sound(map, goals) {
+      @is_on_route(map, goals) and @work_left() < (old self).work_left()
+    }
+  }
 
+  hopeful = map.hopeful()
+  prove every goals: CellSet {
+    if @is_sound(map, goals) {
+      @is_on_route(map, goals) and (@leg.cells > 0 or @route.best_leg(hopeful, @at) is not none)
+    }
+  } by {
+    the_route_goes_on(self, map, goals)
+  }
+
+  if @leg.cells == 0 { @leg = @route.best_leg(hopeful, @at) else return }
+  prove every goals: CellSet {
+    if (old self).is_sound(map, goals) { @is_on_route(map, goals) }
+  } by {
+    a_leg_adds_its_time(map, @at, @leg, goals, @route.acceleration, @route.ticks[@leg.end(@at)])
+  }
+
+  spec before = self
+  next = hopeful.known_exit(@at, @leg.heading) else return
   if not map.knows(@at, @leg.heading) and @is_farthest(@at) { @farthest = (@at, @leg.heading) }
   @at = next
   @leg.cells -= 1
   @passed.add(next)
+  prove every goals: CellSet {
+    if before.is_on_route(map, goals) {
+      @is_on_route(map, goals) and @work_left() < before.work_left()
+    }
+  } by {
+    a_step_stays_on_route(before, self, map, goals)
+  }
 }
 
 fn Choice.is_farthest(self, cell: Cell) -> Bool {

@@ -45,6 +45,30 @@ pub proof fn a_known_way_is_wet(
   }
 }
 
+// A settled flood reaches every cell that its targets might have a way to.
+pub proof fn a_hoped_way_is_wet(flood: Flood, map: WallMap, from: Cell, to: Cell) {
+  require flood.is_sound(map, CellSet.of(from)), flood.is_settled()
+  claim if map.hopeful().leads_to(from, CellSet.of(to)) { flood.distance(to) is not none }
+
+  prove every walk: Walk {
+    if map.hopeful().known_end(from, walk.steps) == to { flood.distances[to] != dry }
+  } by {
+    stays_wet(flood, map, from, walk.steps)
+  }
+}
+
+proof fn stays_wet(flood: Flood, map: WallMap, cell: Cell, steps: [Heading]) {
+  require flood.is_smooth(map), flood.is_supported(map), flood.is_settled()
+  require flood.distances[cell] != dry
+  claim if map.hopeful().known_end(cell, steps) is some(end) { flood.distances[end] != dry }
+
+  if steps.first() is some(heading) and map.possible_exit(cell, heading) is some(next) {
+    distances_are_short(flood, map, cell)
+    prove map.possible_exit(next, heading.back) == cell
+    stays_wet(flood, map, next, steps[1..])
+  }
+}
+
 // The way down passes a cell at every lower distance, so no distance can get near `dry`.
 proof fn distances_are_short(flood: Flood, map: WallMap, cell: Cell) {
   require flood.is_smooth(map), flood.is_supported(map), flood.is_settled()

@@ -82,6 +82,29 @@ pub proof fn a_leg_adds_its_time(
   }
 }
 
+// The robot is sure just when the hopeful plan doesn't beat the quickest known time.
+pub proof fn tables_tell_if_sure(
+  hoped: Route,
+  map: WallMap,
+  goals: CellSet,
+  from: Cell,
+  known: u16,
+) {
+  require hoped.is_sound(map.hopeful(), goals), hoped.is_settled()
+  require can_finish(map, from, goals, hoped.acceleration, known)
+  require not can_finish(map, from, goals, hoped.acceleration, known - 1)
+  claim shows_the_quickest(map, from, goals, hoped.acceleration) == (hoped.ticks[from] >= known)
+
+  times_are_exact(hoped, map.hopeful(), goals, from)
+  if hoped.ticks[from] < known {
+    prove can_finish(map.hopeful(), from, goals, hoped.acceleration, known - 1)
+  } else {
+    prove every time: Int {
+      if time >= known { can_finish(map, from, goals, hoped.acceleration, time) }
+    }
+  }
+}
+
 // Finding more passages never makes the quickest known route slower.
 pub proof fn more_gaps_are_no_slower(
   fewer: WallMap,
