@@ -3,11 +3,14 @@ part proofs/robot
 
 import ./cell_set { CellSet }
 import ./cell_table { CellTable, blank_table, changed_cells, changes_add_up }
-import ./choice { Choice, Look }
-import ./flood { Flood, a_known_way_is_wet, dry_is_cut_off }
+import ./choice { Choice, Look, a_settled_choice_is_right }
+import ./flood { Flood, a_hoped_way_is_wet, a_known_way_is_wet, dry_is_cut_off }
 import ./grid { Cell, Grid, Heading, Slot, a_step_goes_along, ahead_is_along }
 import ./pilot { Pilot }
-import ./route { Leg, Route, a_best_leg_is_found, a_known_way_has_a_time }
+import ./route {
+  Leg, Route, a_best_leg_is_found, a_known_way_has_a_time, learning_keeps_it_sure,
+  shows_the_quickest, times_are_exact,
+}
 import ./search_limit { SearchLimit }
 import ./units { Acceleration, ticks_per_second }
 import ./wall_map {
@@ -53,6 +56,17 @@ pub type Robot {
 }
   claim if @task is :seeking(flood) { flood.is_sound(@map, @goals) }
   claim if @task is :returning(flood) { flood.is_sound(@map, CellSet.of(@start)) }
+  claim if @task is :timing(route) {
+    route.is_sound(@map, @goals) and route.acceleration == @pilot.drive.acceleration
+  }
+
+  claim if @task is :choosing(choice) {
+    choice.is_sound(@map, @goals)
+      and choice.start == @start
+      and choice.route.acceleration == @pilot.drive.acceleration
+  }
+
+  claim if @task is :looking(flood, look) { flood.is_sound(@map, CellSet.of(look.cell)) }
   claim if @task is :racing(route, leg) {
     route.is_sound(@map, @goals)
       and route.acceleration == @pilot.drive.acceleration
@@ -61,12 +75,21 @@ pub type Robot {
 
   // It always knows a way home, and once it has been to a goal, it always knows a way to one.
   claim @map.leads_to(@pilot.stop, CellSet.of(@start))
-  claim if @task is :returning(_) | :racing(_, _) { @map.leads_to(@pilot.stop, @goals) }
-  claim if @task is :racing(_, _) | :finished { @map.leads_to(@start, @goals) }
+  claim if @task is not :seeking(_) | :finished | :gave_up { @map.leads_to(@pilot.stop, @goals) }
+  claim if @task is not :seeking(_) | :returning(_) | :gave_up { @map.leads_to(@start, @goals) }
   claim if @task is :finished { @goals.has(@pilot.stop) and @pilot.is_at_rest() }
 
   // It only gives up if the walls on its map leave no way to a goal.
   claim if @task is :gave_up { @map.cuts_off(@start, @goals) }
+
+  // It's only sure if its map says so, and doesn't race until it's sure or out of time.
+  claim if @is_sure {
+    @knows_the_quickest() and @task is :returning(_) | :racing(_, _) | :finished
+  }
+  claim if @task is :racing(_, _) | :finished { not @has_to_search() }
+
+  // It stands still to time and to choose, since those ignore its sensors.
+  claim if @task is :timing(_) | :choosing(_) { @pilot.is_at_rest() }
 
   claim every method {
     @start == old @start
@@ -119,6 +142,10 @@ pub fn Robot.is_out_of_time(self) -> Bool {
 
 pub fn Robot.has_to_search(self) -> Bool { not @is_sure and not @is_out_of_time() }
 
+pub spec fn Robot.knows_the_quickest(self) -> Bool {
+  shows_the_quickest(@map, @start, @goals, @pilot.drive.acceleration)
+}
+
 pub spec fn Robot.is_exploring(self) -> Bool {
   @task is :seeking(_) | :returning(_) | :looking(_, _)
 }
@@ -129,7 +156,8 @@ pub spec fn Robot.may_move_on_to(self, next: Stage) -> Bool {
     (:seeking, :returning) | (:racing, :finished) => @goals.has(@pilot.stop)
     (:returning, :racing) => @pilot.stop == @start and not @has_to_search()
     (:returning, :timing) => @pilot.stop == @start and @has_to_search()
-    (:timing, :choosing) | (:choosing, :looking) | (:looking, :timing) => @has_to_search()
+    (:timing, :choosing) | (:looking, :timing) => @has_to_search()
+    (:choosing, :looking) => @has_to_search() and not @knows_the_quickest()
     (:timing | :choosing | :looking, :returning) => @pilot.stop != @start
     (:timing | :choosing | :looking, :racing) => @pilot.stop == @start
     (:seeking, :gave_up) => true
@@ -153,12 +181,14 @@ pub spec fn Robot.plan(self) -> CellTable {
 }
 
 // The plan as it was when this stage began.
-pub spec fn Robot.blank_plan(self) -> CellTable {
-  blank_table(match @task {
+pub spec fn Robot.blank_plan(self) -> CellTable { blank_table(@targets()) }
+
+pub spec fn Robot.targets(self) -> CellSet {
+  match @task {
     :returning(_) => CellSet.of(@start)
     :looking(_, look) => CellSet.of(look.cell)
     else => @goals
-  })
+  }
 }
 
 // How many cells of the plan have changed, apart from clearing it for a new stage.
@@ -193,6 +223,7 @@ pub fn Robot.see(edit self, sighting: Sighting) {
   claim if @is_exploring() { @map.has_learned(old @map, sighting) } else { self == old self }
   claim self == old self or @work_left() < (old self).work_left()
   claim @pilot == old @pilot and @stage() == (old self).stage() and @plan() == (old self).plan()
+  claim @clock == old @clock
   claim never allocates
 
   match edit @task {
@@ -209,6 +240,7 @@ pub fn Robot.see(edit self, sighting: Sighting) {
 
   proof if @map != old @map {
     learning_keeps_the_way(old @map, @map, sighting)
+    learning_keeps_it_sure(old @map, @map, sighting, @start, @goals, @pilot.drive.acceleration)
     news_leaves_less_unknown(old @map, @map, sighting)
   }
 }
@@ -233,6 +265,12 @@ pub fn Robot.tick(edit self) -> Step {
   claim @stage() == (old self).stage() or (old self).may_move_on_to(@stage())
   claim @keeps_to_best_route(old self)
 
+  // Its clock counts each tick up to the limit, and a search commits to nothing after that.
+  claim @clock == old @clock + Int(@search_limit is :seconds(_) and not (old self).is_out_of_time())
+  claim if (old self).is_out_of_time() and @stage().is_search() {
+    @pilot.stop == old @pilot.stop and @pilot.heading == old @pilot.heading
+  }
+
   // It always gets nearer to the end of the trial.
   claim (old self).is_over()
     or (old self).needs_a_sighting()
@@ -243,6 +281,9 @@ pub fn Robot.tick(edit self) -> Step {
 
   if @pilot.is_at_rest() { @start_next_task() }
 
+  spec started = self
+  prove started.plan()
+    == if @stage() == (old self).stage() { (old self).plan() } else { @blank_plan() }
   repairs = @think()
 
   // Without a plan, the pilot is told nothing, and so it brakes for the last cell that it was
@@ -250,6 +291,7 @@ pub fn Robot.tick(edit self) -> Step {
   is_ready = @is_plan_ready()
   if is_ready { @steer() }
 
+  prove @cells_changed_since(old self) == changed_cells(started.plan(), @plan()) <= repairs
   if @search_limit is :seconds(_) and not @is_out_of_time() { @clock += 1 }
 
   // Timing and choosing give no move even when they're done, so it waits through all of them.
@@ -260,17 +302,28 @@ pub fn Robot.tick(edit self) -> Step {
 // Moves on if the present task is over.
 fn Robot.start_next_task(edit self) {
   proved require @pilot.is_at_rest()
-  claim @map == old @map and @pilot == old @pilot
+  claim never panics
+  claim @map == old @map and @pilot == old @pilot and @clock == old @clock
   claim if @stage() is :racing { @leg_end() == (old self).leg_end() }
   claim if (old self).has_further_to_go() or (old self).is_over() {
     self == old self
   } else {
-    @stages_left() < (old self).stages_left()
+    (@stages_left(), @search_stages_left())
+        < ((old self).stages_left(), (old self).search_stages_left())
+      and @stage() != (old self).stage()
       and @plan() == @blank_plan()
       and (old self).may_move_on_to(@stage())
   }
 
   proof a_target_leads_to_itself(@map, @pilot.stop, @goals)
+  proof if @task is :choosing(choice) and choice.is_settled() {
+    a_settled_choice_is_right(choice, @map, @goals)
+  }
+
+  proof if @task is :looking(flood, look) and flood.is_settled() {
+    a_hoped_way_is_wet(flood, @map, look.cell, @start)
+  }
+
   match @task {
     :seeking(_) if @goals.has(@pilot.stop) => @task = :returning(Flood.new(CellSet.of(@start)))
     :seeking(flood) if flood.has_missed(@start) => {
@@ -288,6 +341,8 @@ fn Robot.start_next_task(edit self) {
     }
     :timing(_) | :choosing(_) | :looking(_, _) if @is_out_of_time() => @task = @task_after_search()
     :timing(route) if route.is_settled() => {
+      proof a_known_way_has_a_time(route, @map, @goals, @start)
+      proof times_are_exact(route, @map, @goals, @start)
       choice = Choice.new(@start, @goals, route.acceleration, route.ticks[@start], @pilot.stop)
       @task = :choosing(choice)
     }
@@ -310,7 +365,10 @@ fn Robot.new_route(self) -> Route { Route.new(@goals, @pilot.drive.acceleration)
 
 // Spends the allowance, and returns how many repairs it made.
 fn Robot.think(edit self) -> Int {
+  claim never panics
   claim @stage() == (old self).stage() and @leg_end() == (old self).leg_end()
+  claim @search_stages_left() == (old self).search_stages_left()
+    and @targets() == (old self).targets()
   claim changed_cells((old self).plan(), @plan()) <= result <= @allowance
   claim if (old self).is_plan_ready() {
     self == old self
@@ -337,6 +395,7 @@ fn Robot.think(edit self) -> Int {
 }
 
 fn Robot.repair_one(edit self) -> Bool {
+  claim never panics
   claim changed_cells((old self).plan(), @plan()) <= Int(result)
   claim result == not (old self).is_plan_ready()
   claim if result { @thinking_left() < (old self).thinking_left() } else { self == old self }
@@ -363,6 +422,9 @@ fn Robot.steer(edit self) {
   claim @stage() == (old self).stage() and @plan() == (old self).plan()
   claim @keeps_to_best_route(old self)
   claim @thinking_left() == (old self).thinking_left()
+  claim @search_stages_left() == (old self).search_stages_left()
+    and @targets() == (old self).targets()
+  claim if @is_out_of_time() and @stage().is_search() { self == old self }
   claim self == old self or @steering_left() < (old self).steering_left()
   claim if (old self).has_further_to_go()
       and (old @pilot).is_at_rest()

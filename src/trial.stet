@@ -49,19 +49,20 @@ pub fn run(maze: Maze, settings: Settings) -> Trial {
   var rig = Rig.new(maze, settings), laps = List<Lap>()
   loop {
     spec work = rig.robot.work_left()
-    spec thinking = work.2
-    spec steering = work.3
+    spec thinking = work.3
+    spec steering = work.4
 
     decreases (
       work.0,
       work.1,
+      work.2,
       thinking.0,
       thinking.1,
       thinking.2,
       steering.0,
       steering.1,
       steering.2,
-      work.4,
+      work.5,
     )
 
     from = rig.body.cell

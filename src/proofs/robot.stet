@@ -3,10 +3,11 @@ part of robot
 
 // Every tick makes this less, and a sighting never makes it more. Each part may start again when
 // an earlier one falls, as the planner's work does when a wall is found.
-pub spec fn Robot.work_left(self) -> (Int, Int, (Int, Int, Int), (Int, Int, Int), Int) {
+pub spec fn Robot.work_left(self) -> (Int, Int, Int, (Int, Int, Int), (Int, Int, Int), Int) {
   (
     @stages_left(),
     @map.unknown_count(),
+    @search_stages_left(),
     @thinking_left(),
     @steering_left(),
     @pilot.drive.rolling_left(),
@@ -23,11 +24,26 @@ spec fn Robot.stages_left(self) -> Int {
   }
 }
 
+// A search goes round again only after a look is over, which takes a change to the map.
+spec fn Robot.search_stages_left(self) -> Int {
+  match @task {
+    :looking(_, look) => if look.is_over(@map)
+        or not @map.hopeful().leads_to(look.cell, CellSet.of(@start)) {
+      3
+    } else {
+      0
+    }
+    :timing(_) => 2
+    :choosing(_) => 1
+    else => 0
+  }
+}
+
 spec fn Robot.thinking_left(self) -> (Int, Int, Int) {
   match @task {
     :seeking(flood) | :returning(flood) | :looking(flood, _) => flood.work_left(@map)
     :timing(route) | :racing(route, _) => route.work_left()
-    :choosing(choice) => choice.route.work_left()
+    :choosing(choice) => choice.work_left()
     :finished | :gave_up => (0, 0, 0)
   }
 }
