@@ -6,6 +6,7 @@ import ./grid { Cell, Heading, Slot, Walk, a_step_goes_along }
 import ./maze { Maze }
 import ./pilot { Pilot, turn_length }
 import ./robot { Allowance, Robot, Step }
+import ./route { can_finish, more_gaps_are_no_slower }
 import ./search_limit { SearchLimit }
 import ./units { Acceleration, quarter_turn }
 import ./wall_map { WallMap }
@@ -76,6 +77,21 @@ pub fn Rig.tick(edit self) -> Step fails Crash {
 
   // The map learns only of walls and gaps that a beam falls on.
   claim learns_by_sight(old @robot.map, @robot.map, old @body, @maze)
+
+  // It forgets no passage, so more exploring never leaves its quickest known route slower.
+  claim every time: Int {
+    if can_finish(old @robot.map, @maze.start, @maze.goals, @body.acceleration, time) {
+      can_finish(@robot.map, @maze.start, @maze.goals, @body.acceleration, time)
+    }
+  } by {
+    more_gaps_are_no_slower(
+      old @robot.map,
+      @robot.map,
+      @maze.start,
+      @maze.goals,
+      @body.acceleration,
+    )
+  }
 
   // The controller gets one turn, and one allowance, for each tick of the clock.
   claim Robot.tick.calls.size <= 1

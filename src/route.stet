@@ -178,9 +178,9 @@ pub spec fn shows_the_quickest(
 ) -> Bool {
   opaque
 
-  every time: Int {
-    if can_finish(map.hopeful(), from, goals, acceleration, time) {
-      can_finish(map, from, goals, acceleration, time)
+  every run: Run {
+    if is_route(run.legs, map.hopeful(), from, goals) {
+      can_finish(map, from, goals, acceleration, run_time(run.legs, acceleration))
     }
   }
 }

@@ -4,6 +4,7 @@ import ./grid { Cell }
 import ./maze { Maze }
 import ./rig { Rig, Settings, ends_rightly, is_true_map }
 import ./robot { Robot, Stage, Step }
+import ./verdict { has_the_best_route, sure_is_right }
 
 // A stop for thought. `step` is the place in its lap's path.
 pub data Pause { start: Int, ticks: Int = 0, repairs: Int = 0, step: Size }
@@ -46,6 +47,15 @@ pub fn run(maze: Maze, settings: Settings) -> Trial {
   claim result.robot.stage() == if maze.has_no_solution() { Stage.gave_up } else { Stage.finished }
   claim if result.robot.stage() is :finished { result.body.is_parked_in(maze.goals) }
 
+  // It's sure only when no route in the maze is quicker, and with no limit it always ends sure.
+  claim if result.robot.is_sure {
+    has_the_best_route(result.robot.map, maze, settings.acceleration)
+  }
+
+  claim if settings.search_limit is :unlimited and not maze.has_no_solution() {
+    result.robot.is_sure
+  }
+
   var rig = Rig.new(maze, settings), laps = List<Lap>()
   loop {
     spec work = rig.robot.work_left()
@@ -69,6 +79,7 @@ pub fn run(maze: Maze, settings: Settings) -> Trial {
     step = rig.tick() catch crash { panic("the robot crashed: {crash.message}") }
     stage = lap_stage(rig.robot.stage()) else {
       proof ends_rightly(rig)
+      proof sure_is_right(rig.robot.map, maze, settings.acceleration)
       return Trial { laps, robot: rig.robot, body: rig.body }
     }
 

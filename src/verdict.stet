@@ -1,27 +1,74 @@
 // Whether a quicker route may lie where the robot hasn't looked. This is for the builder, and is
 // worked out after the trial, so it costs the robot nothing.
+part proofs/verdict
+
 import ./drive { ticks_to_roll }
-import ./grid { max_slots }
+import ./grid { Cell, cells_ahead, max_slots }
 import ./maze { Maze }
-import ./route { Route }
+import ./rig { is_true_map }
+import ./route {
+  Leg, Route, Run, a_known_way_has_a_time, can_finish, is_route, run_time, shows_the_quickest,
+  tables_tell_if_sure, times_are_exact,
+}
 import ./units { Acceleration, quarter_turn }
 import ./wall_map { WallMap }
 
 // The times are those of timed runs: with unsensed walls taken as gaps, and in the real maze.
 pub type Verdict = sure | unsure(hoped: Int, best: Int)
 
+// Whether some legs lead from a cell to a goal in the real maze.
+pub spec fn is_real_route(legs: [Leg], maze: Maze, from: Cell) -> Bool {
+  leg = legs.first() else return maze.goals.has(from)
+  maze.is_clear(from, leg.end(from), leg.heading)
+    and cells_ahead(from, leg.end(from), leg.heading) == leg.cells
+    and is_real_route(legs[1..], maze, leg.end(from))
+}
+
+// Whether no route in the real maze is quicker than one that the map knows.
+pub spec fn has_the_best_route(map: WallMap, maze: Maze, acceleration: Acceleration) -> Bool {
+  every run: Run {
+    if is_real_route(run.legs, maze, maze.start) {
+      can_finish(map, maze.start, maze.goals, acceleration, run_time(run.legs, acceleration))
+    }
+  }
+}
+
 // The map has to show a way from the start to a goal.
 pub fn judge(maze: Maze, map: WallMap, acceleration: Acceleration) -> Verdict {
-  hoped = quickest_run(maze, map.hopeful(), acceleration)
-  if quickest_run(maze, map, acceleration) <= hoped { return :sure }
-  :unsure(hoped, quickest_run(maze, whole_map(maze), acceleration))
+  claim if map.leads_to(maze.start, maze.goals) {
+    (result is :sure) == shows_the_quickest(map, maze.start, maze.goals, acceleration)
+  }
+
+  claim if map.leads_to(maze.start, maze.goals) and is_true_map(map, maze) and result is :sure {
+    has_the_best_route(map, maze, acceleration)
+  }
+
+  known = plan(maze, map, acceleration)
+  hoped = plan(maze, map.hopeful(), acceleration)
+  proof if map.leads_to(maze.start, maze.goals) {
+    a_known_way_has_a_time(known, map, maze.goals, maze.start)
+    times_are_exact(known, map, maze.goals, maze.start)
+    tables_tell_if_sure(hoped, map, maze.goals, maze.start, known.ticks[maze.start])
+    if is_true_map(map, maze) { sure_is_right(map, maze, acceleration) }
+  }
+
+  if known.ticks[maze.start] <= hoped.ticks[maze.start] { return :sure }
+  best = plan(maze, whole_map(maze), acceleration)
+  :unsure(timed_run(hoped, maze.start), timed_run(best, maze.start))
+}
+
+fn plan(maze: Maze, map: WallMap, acceleration: Acceleration) -> Route {
+  claim result.is_sound(map, maze.goals) and result.is_settled()
+  claim result.acceleration == acceleration
+
+  var route = Route.new(maze.goals, acceleration)
+  while route.repair_one(map) {}
+  route
 }
 
 // A plan begins each leg with a turn, but the stopwatch doesn't count the first.
-fn quickest_run(maze: Maze, map: WallMap, acceleration: Acceleration) -> Int {
-  var route = Route.new(maze.goals, acceleration)
-  while route.repair_one(map) {}
-  route.ticks[maze.start] - ticks_to_roll(quarter_turn, acceleration)
+fn timed_run(route: Route, start: Cell) -> Int {
+  route.ticks[start] - ticks_to_roll(quarter_turn, route.acceleration)
 }
 
 fn whole_map(maze: Maze) -> WallMap {

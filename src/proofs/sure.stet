@@ -99,8 +99,12 @@ pub proof fn tables_tell_if_sure(
   if hoped.ticks[from] < known {
     prove can_finish(map.hopeful(), from, goals, hoped.acceleration, known - 1)
   } else {
-    prove every time: Int {
-      if time >= known { can_finish(map, from, goals, hoped.acceleration, time) }
+    prove every run: Run {
+      if is_route(run.legs, map.hopeful(), from, goals) {
+        can_finish(map, from, goals, hoped.acceleration, run_time(run.legs, hoped.acceleration))
+      }
+    } by {
+      no_route_is_quicker(hoped, map.hopeful(), goals, from, run.legs)
     }
   }
 }
@@ -118,6 +122,10 @@ pub proof fn more_gaps_are_no_slower(
     if can_finish(fewer, from, goals, acceleration, time) {
       can_finish(more, from, goals, acceleration, time)
     }
+  }
+
+  claim every run: Run {
+    if is_route(run.legs, fewer, from, goals) { is_route(run.legs, more, from, goals) }
   }
 
   prove every run: Run {
