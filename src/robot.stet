@@ -348,6 +348,7 @@ fn Robot.start_next_task(edit self) {
     }
     :choosing(choice) if choice.is_settled() and choice.look() is some(look) =>
       @task = :looking(Flood.new(CellSet.of(look.cell)), look)
+    // The wall may prove to be walled off, and then the next choice is another.
     :looking(flood, look) if look.is_over(@map) or flood.has_missed(@start) =>
       @task = :timing(@new_route())
     :racing(_, _) if @goals.has(@pilot.stop) => @task = :finished

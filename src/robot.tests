@@ -1,4 +1,6 @@
 import bytes
+import ./rig { Rig }
+import ./samples { Build, Recipe, plain_best_time }
 
 // memory_size rounds up to the allocator's blocks, so this measures enough robots to dwarf that.
 test "the robot fits in a kilobyte" {
@@ -6,4 +8,31 @@ test "the robot fits in a kilobyte" {
   copies = 8192
   expect bytes.memory_size(List.filled(copies, robot)).map(size => size / copies) == memory_bytes
   expect memory_bytes < 1000
+}
+
+test "it sets out for a wall on a route that would win, and stops when that's blocked" (
+  recipe: Recipe,
+  build: Build,
+) {
+  maze = recipe.build()
+  var rig = Rig.new(maze, build.settings(:unlimited)), time_to_beat: Int? = none
+  while not rig.robot.is_over() {
+    (stage, stop) = (rig.robot.stage(), rig.robot.pilot.stop)
+    _ = rig.tick()
+    :looking(_, look) = rig.robot.task else continue
+    map = rig.robot.map
+    if stage is :choosing {
+      time_to_beat =
+        plain_best_time(maze, build.acceleration, (cell, side) => map.known_exit(cell, side))
+    } else if rig.robot.pilot.stop == stop {
+      continue
+    }
+
+    hoped = plain_best_time(maze, build.acceleration, (cell, side) => {
+      if look.route.has(cell) { map.possible_exit(cell, side) } else { none }
+    })
+
+    expect look.route.has(look.cell) and not map.knows(look.cell, look.side)
+    expect hoped is some(quicker) and time_to_beat is some(known) and quicker < known
+  }
 }
