@@ -1,16 +1,19 @@
 # Maze Mouse Trials
 
-Simulates a micromouse whose sensors, motors and planner share a 10 ms clock. The robot explores a maze to the goal and back, and then races the quickest route that it knows. It keeps two bits for each wall and repairs its flood-fill map a few cells a tick as it rolls, in 856 bytes of memory.
+Simulates a micromouse whose sensors, motors and planner share a 10 ms clock. The robot explores a maze to the goal and back, searches on for a quicker route if it's given the time, and then races the quickest route that it knows. It keeps two bits for each wall and repairs its flood-fill map a few cells a tick as it rolls, in 856 bytes of memory.
 
     stet build
     tmp/main mazes/contest.txt
     tmp/main mazes/small.txt --accel 20 --range 270 --think 1
+    tmp/main mazes/detour.txt --search all --brief
 
 | Option | Meaning | Default |
 |-|-|-|
 | `--accel A` | How hard the wheels speed up and brake, from 0.5 to 50 m/s² | 4 |
 | `--range MM` | How far the front, left and right sensors see, from 90 mm up. A cell is 180 mm | 270 |
 | `--think CELLS` | How many cells the planner may repair in a tick, from 1 up | 4 |
+| `--search SECONDS` | After the first trip, search for a quicker route until the robot is sure that there's none, or the trial's clock reaches this. A whole number from 0 to 3600, or `all` for no limit | 0 |
+| `--brief` | Print only the last two lines, or the line that says the goal is unreachable | |
 
 It prints a timeline of drives and pauses, the map that the robot made, and the timed run. `N3 E2` is three cells north and then two east. This is part of the second example:
 
@@ -30,6 +33,14 @@ It prints a timeline of drives and pauses, the map that the robot made, and the 
          A   B   C   D   E
 
     Timed run: 0.82 s for 7 cells and 1 turn, at up to 3.78 m/s.
+    Sure: no route in this maze is quicker.
+
+The last line says `Sure` if the timed run would be no quicker even if every wall that the robot hasn't sensed were a gap. Otherwise it gives the time that such a route might take, and the real maze's best. This is mazes/detour.txt with no search:
+
+    Timed run: 4.93 s for 10 cells and 6 turns, at up to 1.45 m/s.
+    Not sure: an unseen route might take 2.77 s. The maze's best is 3.93 s.
+
+A search continues the timeline, and ends with `is sure of its route` or `runs out of search time`. The robot then goes home and races. With `--search all` in mazes/contest.txt, it's home at 236 s.
 
 A maze is a text file like those in mazes/, or `-` for standard input. It has up to 16 x 16 cells, a closed outer wall, one `S` and at least one `G`. Posts are `o` or `+`. Input over a megabyte is refused.
 
@@ -38,15 +49,20 @@ The exit code is 0 after a timed run, 1 if the goal is unreachable (try mazes/se
 ## How it works
 On each tick, src/rig.stet passes what the body senses to the controller, and the controller's wheel speeds back to the body. The controller, in src/robot.stet, never gets the maze. Its planner (flood.stet while exploring, route.stet for the race) points the way only when its plan is ready. The pilot commits to one known passage at a time, and the drive always keeps room to stop in the last of them. So a late plan just means that the robot brakes and waits.
 
+A search uses the same table for three plans in turn. The robot times its quickest known route. It plans again with unsensed walls as gaps, and if that's quicker, picks an unsensed wall on that route (choice.stet). Then it floods its way to that wall, and begins again. The report's last line is worked out separately, in verdict.stet.
+
 ## What's proved
-These hold for every maze and every setting, from when the maze has been read until the report is written. The claims on `trial.run`, `Rig` and `Robot` state most of them, and the longer arguments are in src/proofs/.
-- **Every trial ends, with the right answer.** The robot gives up exactly when no route leads from the start to a goal. Otherwise it goes to a goal, comes back to the start, races, and stops in the middle of a goal.
+These hold for every maze and every setting, with or without a search, from when the maze has been read until the report is written. The claims on `trial.run`, `Rig` and `Robot` state most of them, and the longer arguments are in src/proofs/.
+- **Every trial ends, with the right answer.** The robot gives up exactly when no route leads from the start to a goal. Otherwise it goes to a goal, comes back to the start, searches if there's time, races from the start, and stops in the middle of a goal.
 - **It brakes in time.** The body never hits a wall, skids or turns off center, however late the plan is. The room in which the drive can stop is always exactly what's left of the turn, or the body's distance to the middle of the last cell that the pilot committed to. It grows only by one cell or one turn at a time.
-- **It drives only through passages that it knows are open,** both while exploring and in the race.
+- **It drives only through passages that it knows are open,** while exploring, searching and racing.
 - **Its map is never wrong.** It starts with no inner walls known, and learns only of a wall or gap that a beam falls on, within range and with no wall in between.
-- **It keeps to its allowance.** A tick changes the planner's number for no more cells than `--think` allows, apart from clearing the table when a stage begins. This counts cells, and not processor time.
+- **It keeps to its allowance.** A tick changes the planner's number for no more cells than `--think` allows, apart from clearing the table for a new plan. This counts cells, and not processor time.
 - **A finished plan is the best on its map.** While exploring, it gives the fewest steps, with unseen walls taken as gaps. For the race, it gives the least time through known passages, where each leg costs a quarter turn and a straight. That those costs are the body's real times is only tested.
 - **The race keeps to its plan.** The robot commits to the whole of one straight before it chooses the next, and each begins a quickest route from there, by those costs.
+- **"Sure" is right.** The robot or the report's verdict is sure only when no route in the maze is quicker than the quickest known one, by those costs. The verdict is sure exactly when taking unsensed walls as gaps would give no quicker route.
+- **A search ends as it should.** With `all`, a trial whose goal is reachable ends sure. The robot sets out only when it isn't sure, commits to no more of the search once its clock reaches the limit, and doesn't race until it's sure or out of time.
+- **Its quickest known route never gets slower** from one tick to the next. That the first trip is the same with a search as without, so that a search never slows the timed run, is only tested.
 - **Nothing in the body or the controller panics or overflows,** and the controller doesn't allocate as it senses or ticks.
 
 The proofs are about the simulated body in src/body.stet, whose sensors and wheels are exact. They take the meaning of a wall and a neighbor from `Maze.exit` and `Grid.edge`, which the code uses too. That edges join just the neighboring cells is proved, and that the walls are those in the file is only tested.
@@ -56,6 +72,8 @@ The body still checks each tick for a crash, though none can happen. The tallies
 
 ## What's only tested
 - The timed run takes as long as a plain search's best through the known passages, and a move takes as long as Newton's laws say, to a tick or two. The planner's time for each turn and straight is checked against the drive at every acceleration.
-- The map has every wall that a beam has reached while exploring, and changing all the others changes nothing that the robot does. The test works out the beams from the wheels alone.
+- The map has every wall that a beam has reached while exploring or searching, and changing all the others changes nothing that the robot does. The test works out the beams from the wheels alone.
+- The robot sets out only for an unsensed wall on a route that could beat its quickest known one, and commits to no more moves toward it once that route is blocked. It's home by 400 s in the contest maze.
+- The two times in a `Not sure` line are those of a plain search, and the robot's clock is the timeline's.
 - The robot keeps 856 bytes from tick to tick, with two bits for each wall. That leaves out its call stack (see NOTES.md).
 - Reading the maze file and the options, the record of laps and pauses, the report and the exit codes.
