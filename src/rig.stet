@@ -101,6 +101,9 @@ pub fn Rig.tick(edit self) -> Step fails Crash {
   claim succeeds and result.wheels == @body.wheels
 
   look(@body, @maze, edit @sightings, edit @robot)
+
+  // A robot at rest has just seen what's ahead, so it isn't left waiting for its sensors.
+  prove not @robot.needs_a_sighting()
   step = @robot.tick()
   proof steering_keeps_course(@body, old @robot.pilot, @robot.pilot, @robot.map, @maze)
   obey(edit @body, @robot.pilot, @maze, step.wheels)

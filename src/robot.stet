@@ -281,9 +281,6 @@ pub fn Robot.tick(edit self) -> Step {
 
   if @pilot.is_at_rest() { @start_next_task() }
 
-  spec started = self
-  prove started.plan()
-    == if @stage() == (old self).stage() { (old self).plan() } else { @blank_plan() }
   repairs = @think()
 
   // Without a plan, the pilot is told nothing, and so it brakes for the last cell that it was
@@ -291,7 +288,6 @@ pub fn Robot.tick(edit self) -> Step {
   is_ready = @is_plan_ready()
   if is_ready { @steer() }
 
-  prove @cells_changed_since(old self) == changed_cells(started.plan(), @plan()) <= repairs
   if @search_limit is :seconds(_) and not @is_out_of_time() { @clock += 1 }
 
   // Timing and choosing give no move even when they're done, so it waits through all of them.

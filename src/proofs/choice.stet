@@ -33,7 +33,6 @@ proof fn the_route_goes_on(choice: Choice, map: WallMap, goals: CellSet) {
   claim choice.is_on_route(map, goals)
   claim choice.leg.cells > 0 or choice.route.best_leg(map.hopeful(), choice.at) is not none
 
-  ahead_is_along(choice.at, choice.at, choice.leg.heading)
   a_target_leads_to_itself(map.hopeful(), choice.start, CellSet.of(choice.start))
   if choice.leg.cells == 0 {
     a_best_leg_is_found(choice.route, map.hopeful(), goals, choice.at)
@@ -56,10 +55,8 @@ proof fn a_step_stays_on_route(before: Choice, after: Choice, map: WallMap, goal
 
   claim after.is_on_route(map, goals) and after.work_left() < before.work_left()
 
-  (heading, end) = (before.leg.heading, before.leg.end(before.at))
+  heading = before.leg.heading
   a_step_goes_along(map.grid, before.at, heading)
-  ahead_is_along(after.at, end, heading)
-  prove after.leg.end(after.at) == end
   a_step_keeps_the_way(map.hopeful(), before.at, heading, after.at, CellSet.of(before.start))
   prove if after.farthest is none and after.leg.is_clear(map, after.at) {
     before.leg.is_clear(map, before.at)
@@ -77,6 +74,5 @@ pub proof fn a_settled_choice_is_right(choice: Choice, map: WallMap, goals: Cell
   }
 
   tables_tell_if_sure(choice.route, map, goals, choice.start, choice.time_to_beat)
-  ahead_is_along(choice.at, choice.at, choice.leg.heading)
   a_goal_takes_no_time(map, choice.at, goals, choice.route.acceleration)
 }

@@ -30,9 +30,7 @@ proof fn a_time_is_achieved(route: Route, map: WallMap, goals: CellSet, from: Ce
   claim can_finish(map, from, goals, route.acceleration, route.ticks[from])
   decreases route.ticks[from]
 
-  if goals.has(from) {
-    a_goal_takes_no_time(map, from, goals, route.acceleration)
-  } else {
+  if not goals.has(from) {
     a_best_leg_is_found(route, map, goals, from)
     if route.best_leg(map, from) is some(leg) {
       a_time_is_achieved(route, map, goals, leg.end(from))
@@ -48,11 +46,6 @@ pub proof fn a_goal_takes_no_time(
   acceleration: Acceleration,
 ) {
   claim if goals.has(from) { can_finish(map, from, goals, acceleration, 0) }
-
-  run = Run { legs: [] }
-  prove if goals.has(from) {
-    is_route(run.legs, map, from, goals) and run_time(run.legs, acceleration) == 0
-  }
 }
 
 pub proof fn a_leg_adds_its_time(
@@ -75,10 +68,7 @@ pub proof fn a_leg_adds_its_time(
     }
   } by {
     longer = Run { legs: [leg] + run.legs }
-    prove longer.legs[1..] == run.legs
     prove is_route(longer.legs, map, from, goals)
-    prove run_time(longer.legs, acceleration)
-      == run_time(run.legs, acceleration) + leg_time(leg.cells, acceleration)
   }
 }
 
