@@ -1,7 +1,6 @@
 // What the robot knows of the walls, at two bits each.
 part proofs/wall_map
 
-import arrays
 import ./cell_set { CellSet }
 import ./counting { fewer }
 import ./grid {
@@ -56,7 +55,9 @@ pub fn WallMap.hopeful(self) -> WallMap {
     result.at(slot) == if @at(slot) is :closed { Wall.closed } else { Wall.open }
   }
 
-  WallMap { grid: @grid, bits: arrays.map(@bits, byte => with_gaps(byte)) }
+  var bits = @bits
+  for at in 0..bits.size { bits[at] = with_gaps(@bits[at]) }
+  WallMap { grid: @grid, bits }
 }
 
 // Makes all four of a byte's walls known, and closed only if they were known to be.
