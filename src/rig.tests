@@ -90,6 +90,7 @@ test "it knows just the walls that a beam has reached, and the rest make no diff
   build: Build,
   seconds: ShortLimit?,
 ) {
+  set_time_limit(120s)
   maze = recipe.build()
   settings = build.settings(each(:seconds(0), limit_of(seconds)))
   surveyed = survey(maze, settings)
