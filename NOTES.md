@@ -1,7 +1,7 @@
 # Notes
 
 ## Open questions
-- **When does `runs out of search time` happen, if the robot is moving?** It's shown where and when the robot comes to rest, as every other event is, so it can be a little after SECONDS. It could instead be shown at SECONDS, in the middle of a drive.
+- **Should `--margin` cut `--search all` short?** The margin's ticket makes no exception for `all`, but rule 9 says that `all` ends sure, and the ticket doesn't name that rule. So the rule is kept, and the margin has no effect with `all`. To stop by the margin alone, use `--search 3600`. If the margin should win, rule 9 would become "ends sure, or within the margin".
 
 ## Rules that must always hold
 These hold throughout a search too.
@@ -15,6 +15,8 @@ These hold throughout a search too.
 8. The robot or the report says "sure" only when no route in the maze is quicker.
 9. With `--search all`, every trial whose goal is reachable ends, and ends sure.
 10. A search never makes the timed run slower than without one, and never makes the robot give up on a goal that it can reach.
+11. When the margin ends a search, the timed run is slower than the maze's best by no more than the margin.
+12. A margin of 0 is the same as none.
 
 ## Other rules
 - A maze has at most 16 x 16 cells. Blank lines above it are refused, and a byte-order mark is accepted.
@@ -34,9 +36,12 @@ These hold throughout a search too.
 ## The search
 - The robot is sure when its quickest known timed run would be no quicker even if every wall that it hasn't sensed were a gap. So it's sure in a tie.
 - The first trip out and back is never cut short. The robot searches only if the clock, counted from the trial's start, is short of `--search` when it gets home. An unreachable goal gets no search.
-- It searches until it's sure or the clock reaches the limit. It then finishes the moves that it's committed to, goes back to the start if it's away, and races.
-- It sets out only for an unsensed wall on a route that could beat its quickest known one. It takes the quickest such route, and the wall on it that's the most rows and columns away, so as to see the others on the way.
+- It searches until it's sure, what it might gain is within the margin, or the clock reaches the limit. It then finishes the moves that it's committed to, goes back to the start if it's away, and races.
+- It sets out only for an unsensed wall on a route that could beat its quickest known one by more than `--margin`. A gain of exactly the margin isn't enough. It takes the quickest such route, and the wall on it that's the most rows and columns away, so as to see the others on the way.
+- The margin is weighed only when the robot chooses, so it never cuts a look short, and never starts a search. With `--search all` it counts as 0, by rule 9.
+- `--margin` is read as `--accel` is, by its value, so `0.500` is accepted and `0.505` isn't.
 - A look ends when that wall is sensed, or proves to be walled off, or a new wall turns up between two cells of that route. The robot then stops and chooses again from where it is.
-- Choosing, and finding that it's sure, are done standing still and show as a pause. Following the route to find its unsensed walls costs a repair for each cell.
-- The search ends with one event, `is sure of its route` or `runs out of search time`. Passing through a goal or the start is no event.
-- The report's `Sure` or `Not sure` goes by the final map, and costs the robot nothing. So it can say `Sure` of a robot that never searched, or that ran out of time before it found that out.
+- Choosing, and finding that there's nothing to set out for, are done standing still and show as a pause. Following the route to find its unsensed walls costs a repair for each cell.
+- The search ends with one event. That's `is sure of its route` if there's nothing to gain, whatever the margin, and `finds no gain worth looking for` if there may be something, within the margin. Otherwise it's `runs out of search time`. Passing through a goal or the start is no event.
+- `runs out of search time` is shown where and when the robot comes to rest, so it can be a little after SECONDS. A choice not to set out that's finished just as the clock reaches the limit still counts.
+- The report's `Sure` or `Not sure` goes by the final map, and costs the robot nothing. So it can say `Sure` of a robot that never searched, or that stopped searching before it found that out. It takes no account of the margin.
