@@ -1,8 +1,9 @@
 // Where to look next, if anywhere.
 //
 // It plans the quickest run with unsensed walls taken as gaps. If that beats the quickest known
-// run, it follows the route a cell at a time, and picks the unsensed wall that's farthest from the
-// robot. The robot is likely to see the others on its way there, and so needs fewer of these plans.
+// run by more than the margin, it follows the route a cell at a time, and picks the unsensed wall
+// that's farthest from the robot. The robot is likely to see the others on its way there, and so
+// needs fewer of these plans.
 part proofs/choice
 
 import ./cell_set { CellSet }
@@ -12,6 +13,7 @@ import ./route {
   Leg, Route, a_best_leg_is_found, a_goal_takes_no_time, a_leg_adds_its_time, can_finish,
   shows_the_quickest, tables_tell_if_sure,
 }
+import ./search_limit { Margin }
 import ./units { Acceleration }
 import ./wall_map { WallMap, a_step_keeps_the_way, a_target_leads_to_itself }
 import ./wiring { Sighting }
@@ -32,6 +34,7 @@ pub fn Look.is_over(self, map: WallMap) -> Bool { @is_blocked or map.knows(@cell
 pub type Choice {
   pub readonly route: Route,  // This is planned on the hopeful map.
   pub readonly start: Cell,
+  pub readonly margin: Margin,
   time_to_beat: u16,
   robot: Cell,
   at: Cell,         // How far the route has been followed.
@@ -54,6 +57,7 @@ pub fn Choice.new(
   goals: CellSet,
   acceleration: Acceleration,
   time_to_beat: u16,
+  margin: Margin,
   robot: Cell,
 ) -> Choice {
   claim every map: WallMap {
@@ -66,6 +70,7 @@ pub fn Choice.new(
   Choice {
     route: Route.new(goals, acceleration),
     start,
+    margin,
     time_to_beat,
     robot,
     at: start,
@@ -74,12 +79,15 @@ pub fn Choice.new(
   }
 }
 
+// How many ticks the hoped-for route would save, once it has been planned.
+pub fn Choice.gain(self) -> Int { Int(@time_to_beat) - @route.ticks[@start] }
+
 pub fn Choice.is_settled(self) -> Bool {
   is_followed = @leg.cells == 0 and @route.ticks[@at] == 0
-  @route.is_settled() and (@route.ticks[@start] >= @time_to_beat or is_followed)
+  @route.is_settled() and (@gain() <= @margin or is_followed)
 }
 
-// Once it has settled, none means that the robot is sure.
+// Once it has settled, none means that there's no more to gain than the margin.
 pub fn Choice.look(self) -> Look? {
   (cell, side) = try @farthest
   Look { cell, side, route: @passed }

@@ -11,7 +11,7 @@ fn Choice.settle(edit self, map: WallMap) -> Int {
   repairs
 }
 
-test "it picks an unsensed wall on a quickest hoped-for route, just when that would win" (
+test "it picks an unsensed wall on a quickest hoped-for route, just when that's worth it" (
   recipe: Recipe,
   acceleration: Acceleration,
   unsensed: Percent,
@@ -27,11 +27,13 @@ test "it picks an unsensed wall on a quickest hoped-for route, just when that wo
   known =
     plain_best_time(maze, acceleration, (cell, side) => map.known_exit(cell, side)) else return
   time_to_beat = u16(known + ticks_to_roll(quarter_turn, acceleration))
-  var choice = Choice.new(maze.start, maze.goals, acceleration, time_to_beat, robot: 0)
+  hoped = plain_hoped_time(maze, acceleration, map) else panic("the known route is hoped for too")
+  gain = known - hoped
+  margin = Margin.of(each(0, gain - 1, gain, gain + 1)) else return
+  var choice = Choice.new(maze.start, maze.goals, acceleration, time_to_beat, margin, robot: 0)
   _ = choice.settle(map)
 
-  hoped = plain_hoped_time(maze, acceleration, map)
-  expect (choice.look() is none) == (hoped == known)
+  expect choice.gain() == gain and (choice.look() is none) == (gain <= margin)
   look = choice.look() else return
   expect not look.is_over(map) and look.route.has(look.cell)
   expect map.possible_exit(look.cell, look.side).map(next => look.route.has(next)) == true
@@ -41,8 +43,8 @@ test "it picks an unsensed wall on a quickest hoped-for route, just when that wo
 }
 
 // The route is the five cells of the bottom row, and nothing has been sensed.
-fn bottom_row(robot: Cell) -> (Choice, WallMap) {
-  choice = Choice.new(0, CellSet.of(cell_at(4, 0)), 400, time_to_beat: 1000, robot)
+fn bottom_row(robot: Cell, margin: Margin = 0) -> (Choice, WallMap) {
+  choice = Choice.new(0, CellSet.of(cell_at(4, 0)), 400, time_to_beat: 1000, margin, robot)
   (choice, WallMap.new(Grid { width: 5, height: 2 }))
 }
 
@@ -57,6 +59,20 @@ test "following the route takes a repair for each cell" {
   var (choice, map) = bottom_row(robot: 0)
   while not choice.route.is_settled() { expect choice.repair_one(map) }
   expect choice.settle(map) == 4
+}
+
+// Its turn takes 24 ticks and its straight 85, so the bottom row would gain 891.
+test "a gain just over the margin gets the same look as with no margin" {
+  var (plain, map) = bottom_row(robot: 0)
+  var (choice, _) = bottom_row(robot: 0, margin: 890)
+  expect choice.settle(map) == plain.settle(map)
+  expect choice.look() is not none and choice.look() == plain.look()
+}
+
+test "a route that would gain just the margin isn't followed" {
+  var (choice, map) = bottom_row(robot: 0, margin: 891)
+  while not choice.route.is_settled() { expect choice.repair_one(map) }
+  expect choice.settle(map) == 0 and choice.look() is none
 }
 
 test "a look is over when its wall is sensed, or its route is blocked" {

@@ -339,7 +339,7 @@ fn Robot.start_next_task(edit self) {
     :timing(route) if route.is_settled() => {
       proof a_known_way_has_a_time(route, @map, @goals, @start)
       proof times_are_exact(route, @map, @goals, @start)
-      choice = Choice.new(@start, @goals, route.acceleration, route.ticks[@start], @pilot.stop)
+      choice = Choice.new(@start, @goals, route.acceleration, route.ticks[@start], 0, @pilot.stop)
       @task = :choosing(choice)
     }
     :choosing(choice) if choice.is_settled() and choice.look() is some(look) =>
