@@ -62,10 +62,10 @@ fn timeline(maze: Maze, trial: Trial, lap: Lap) -> Text {
   ending = match lap.stage {
     :seeking | :racing => if maze.goals.has(last) { "reaches the goal" } else { "gives up" }
     :returning => "is back at the start"
-    :searching => if trial.robot.is_sure {
-      "is sure of its route"
-    } else {
-      "runs out of search time"
+    :searching => match trial.robot.confidence {
+      :sure => "is sure of its route"
+      :within_margin => "finds no gain worth looking for"
+      :unsure => "runs out of search time"
     }
   }
 

@@ -7,7 +7,7 @@ import ./maze { Maze }
 import ./pilot { Pilot, turn_length }
 import ./robot { Allowance, Robot, Step }
 import ./route { can_finish, more_gaps_are_no_slower }
-import ./search_limit { SearchLimit }
+import ./search_limit { Margin, SearchLimit }
 import ./units { Acceleration, quarter_turn }
 import ./wall_map { WallMap }
 import ./wiring { Sighting, Wheels }
@@ -17,6 +17,7 @@ pub data Settings {
   range: SensorRange,
   allowance: Allowance,
   search_limit: SearchLimit = :seconds(0),
+  margin: Margin = 0,
 }
 
 pub type Rig {
@@ -45,6 +46,7 @@ pub spec fn Rig.settings(self) -> Settings {
     range: @body.range,
     allowance: @robot.allowance,
     search_limit: @robot.search_limit,
+    margin: @robot.margin,
   }
 }
 
@@ -58,7 +60,7 @@ pub fn Rig.new(maze: Maze, settings: Settings) -> Rig {
     body: Body.new(maze.start, settings.acceleration, settings.range),
     robot: Robot.new(
       maze.grid, maze.start, maze.goals, settings.acceleration, settings.allowance,
-      settings.search_limit,
+      settings.search_limit, settings.margin,
     ),
   }
 }
@@ -130,6 +132,7 @@ fn look(body: Body, maze: Maze, edit sightings: List<Sighting>, edit robot: Robo
     and robot.goals == old robot.goals
     and robot.allowance == old robot.allowance
     and robot.search_limit == old robot.search_limit
+    and robot.margin == old robot.margin
     and robot.pilot == old robot.pilot
 
   body.sense(maze, edit sightings)

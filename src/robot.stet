@@ -11,7 +11,7 @@ import ./route {
   Leg, Route, a_best_leg_is_found, a_known_way_has_a_time, learning_keeps_it_sure,
   shows_the_quickest, times_are_exact,
 }
-import ./search_limit { SearchLimit }
+import ./search_limit { Margin, SearchLimit }
 import ./units { Acceleration, ticks_per_second }
 import ./wall_map {
   Wall, WallMap, a_step_keeps_the_way, a_target_leads_to_itself, learning_keeps_the_way,
@@ -30,6 +30,10 @@ pub type Allowance = Int where it >= 1
 pub type Stage = seeking | returning | timing | choosing | looking | racing | finished | gave_up
 
 pub fn Stage.is_search(self) -> Bool { self is :timing | :choosing | :looking }
+
+// What its search has shown of its quickest known route. Within the margin, an unseen route might
+// be quicker, but not by enough to look for.
+pub type Confidence = unsure | within_margin | sure
 
 // Only one plan is needed at a time, so they share their memory. The Leg is the part of the
 // present straight that the pilot hasn't been given yet.
@@ -50,8 +54,9 @@ pub type Robot {
   pub readonly goals: CellSet,
   pub readonly allowance: Allowance,
   pub readonly search_limit: SearchLimit,
+  pub readonly margin: Margin,
   pub readonly clock: u32 = 0,  // In ticks. It runs only while there's a limit still to reach.
-  pub readonly is_sure: Bool = false,
+  pub readonly confidence: Confidence = :unsure,
   task: Task,
 }
   claim if @task is :seeking(flood) { flood.is_sound(@map, @goals) }
@@ -83,7 +88,7 @@ pub type Robot {
   claim if @task is :gave_up { @map.cuts_off(@start, @goals) }
 
   // It's only sure if its map says so, and doesn't race until it's sure or out of time.
-  claim if @is_sure {
+  claim if @confidence is :sure {
     @knows_the_quickest() and @task is :returning(_) | :racing(_, _) | :finished
   }
   claim if @task is :racing(_, _) | :finished { not @has_to_search() }
@@ -96,6 +101,7 @@ pub type Robot {
       and @goals == old @goals
       and @allowance == old @allowance
       and @search_limit == old @search_limit
+      and @margin == old @margin
   }
 
 // What the robot did in a tick. It's paused if it stood still because its plan wasn't ready.
@@ -108,6 +114,7 @@ pub fn Robot.new(
   acceleration: Acceleration,
   allowance: Allowance,
   search_limit: SearchLimit,
+  margin: Margin,
 ) -> Robot {
   proof a_target_leads_to_itself(WallMap.new(grid), start, CellSet.of(start))
   Robot {
@@ -117,6 +124,7 @@ pub fn Robot.new(
     goals,
     allowance,
     search_limit,
+    margin,
     task: :seeking(Flood.new(goals)),
   }
 }
@@ -140,7 +148,12 @@ pub fn Robot.is_out_of_time(self) -> Bool {
   @search_limit is :seconds(seconds) and @clock >= Int(seconds) * ticks_per_second
 }
 
-pub fn Robot.has_to_search(self) -> Bool { not @is_sure and not @is_out_of_time() }
+pub fn Robot.has_to_search(self) -> Bool { @confidence is :unsure and not @is_out_of_time() }
+
+// A search with no limit always ends sure, so it looks for any gain at all (rule 9 in NOTES.md).
+fn Robot.margin_in_force(self) -> Margin {
+  if @search_limit is :unlimited { 0 } else { @margin }
+}
 
 pub spec fn Robot.knows_the_quickest(self) -> Bool {
   shows_the_quickest(@map, @start, @goals, @pilot.drive.acceleration)
@@ -333,13 +346,14 @@ fn Robot.start_next_task(edit self) {
     }
     :choosing(choice) if choice.is_settled() and choice.look() is none => {
       @task = @task_after_search()
-      @is_sure = true
+      @confidence = if choice.gain() > 0 { :within_margin } else { :sure }
     }
     :timing(_) | :choosing(_) | :looking(_, _) if @is_out_of_time() => @task = @task_after_search()
     :timing(route) if route.is_settled() => {
       proof a_known_way_has_a_time(route, @map, @goals, @start)
       proof times_are_exact(route, @map, @goals, @start)
-      choice = Choice.new(@start, @goals, route.acceleration, route.ticks[@start], 0, @pilot.stop)
+      (known, margin) = (route.ticks[@start], @margin_in_force())
+      choice = Choice.new(@start, @goals, route.acceleration, known, margin, @pilot.stop)
       @task = :choosing(choice)
     }
     :choosing(choice) if choice.is_settled() and choice.look() is some(look) =>

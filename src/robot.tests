@@ -1,10 +1,10 @@
 import bytes
 import ./rig { Rig }
-import ./samples { Build, Recipe, plain_best_time }
+import ./samples { Build, Recipe, SmallMargin, plain_best_time }
 
 // memory_size rounds up to the allocator's blocks, so this measures enough robots to dwarf that.
 test "the robot fits in a kilobyte" {
-  robot = Robot.new(Grid { width: 16, height: 16 }, 0, CellSet.new(), 400, 4, :unlimited)
+  robot = Robot.new(Grid { width: 16, height: 16 }, 0, CellSet.new(), 400, 4, :unlimited, 0)
   copies = 8192
   expect bytes.memory_size(List.filled(copies, robot)).map(size => size / copies) == memory_bytes
   expect memory_bytes < 1000
@@ -13,9 +13,11 @@ test "the robot fits in a kilobyte" {
 test "it sets out for a wall on a route that would win, and stops when that's blocked" (
   recipe: Recipe,
   build: Build,
+  margin: SmallMargin,
 ) {
   maze = recipe.build()
-  var rig = Rig.new(maze, build.settings(:unlimited)), time_to_beat: Int? = none
+  settings = each(build.settings(:unlimited), build.settings(:seconds(3600), margin))
+  var rig = Rig.new(maze, settings), time_to_beat: Int? = none
   while not rig.robot.is_over() {
     (stage, stop) = (rig.robot.stage(), rig.robot.pilot.stop)
     _ = rig.tick()
@@ -33,6 +35,8 @@ test "it sets out for a wall on a route that would win, and stops when that's bl
     })
 
     expect look.route.has(look.cell) and not map.knows(look.cell, look.side)
-    expect hoped is some(quicker) and time_to_beat is some(known) and quicker < known
+    expect hoped is some(quicker)
+      and time_to_beat is some(known)
+      and known - quicker > settings.margin
   }
 }

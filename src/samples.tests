@@ -5,7 +5,7 @@ import ./drive { ticks_to_roll }
 import ./grid { Cell, Grid, Heading, cell_at, max_cells, max_slots }
 import ./maze { Maze }
 import ./rig { Settings }
-import ./search_limit { SearchLimit, Seconds }
+import ./search_limit { Margin, SearchLimit, Seconds }
 import ./units { Acceleration, cell_length, quarter_turn }
 import ./wall_map { WallMap }
 
@@ -67,15 +67,23 @@ pub fn limit_of(seconds: ShortLimit?) -> SearchLimit {
   if seconds is some(count) { :seconds(count) } else { :unlimited }
 }
 
+// A small maze has only a few seconds to gain, so a margin that matters is small.
+pub type SmallMargin = Margin where it <= 300
+
 // Generated settings are mostly huge or tiny, so these keep to the range where they matter.
 pub data Build { acceleration: Acceleration, range: u8, allowance: u8 }
 
-pub fn Build.settings(self, search_limit: SearchLimit = :seconds(0)) -> Settings {
+pub fn Build.settings(
+  self,
+  search_limit: SearchLimit = :seconds(0),
+  margin: Margin = 0,
+) -> Settings {
   Settings {
     acceleration: @acceleration,
     range: 90 + 10 * Int(@range),
     allowance: 1 + Int(@allowance),
     search_limit,
+    margin,
   }
 }
 

@@ -36,6 +36,7 @@ pub fn run(maze: Maze, settings: Settings) -> Trial {
     and result.body.range == settings.range
     and result.robot.allowance == settings.allowance
     and result.robot.search_limit == settings.search_limit
+    and result.robot.margin == settings.margin
 
   // The robot's map is never wrong.
   claim is_true_map(result.robot.map, maze)
@@ -48,12 +49,12 @@ pub fn run(maze: Maze, settings: Settings) -> Trial {
   claim if result.robot.stage() is :finished { result.body.is_parked_in(maze.goals) }
 
   // It's sure only when no route in the maze is quicker, and with no limit it always ends sure.
-  claim if result.robot.is_sure {
+  claim if result.robot.confidence is :sure {
     has_the_best_route(result.robot.map, maze, settings.acceleration)
   }
 
   claim if settings.search_limit is :unlimited and not maze.has_no_solution() {
-    result.robot.is_sure
+    result.robot.confidence is :sure
   }
 
   var rig = Rig.new(maze, settings), laps = List<Lap>()

@@ -3,7 +3,8 @@ import ./maze as mazes
 import ./drive { ticks_to_roll }
 import ./units { cell_length }
 import ./samples {
-  Build, Recipe, ShortLimit, limit_of, plain_best_time, plain_distances, plain_hoped_time,
+  Build, Recipe, ShortLimit, SmallMargin, limit_of, plain_best_time, plain_distances,
+  plain_hoped_time,
 }
 
 test "it gets there and back, unless a plain search finds no way" (recipe: Recipe, build: Build) {
@@ -94,8 +95,14 @@ fn Trial.race_time(self) -> Int {
   race.end - (race.set_off else panic("the start isn't a goal"))
 }
 
+// How much quicker the timed run would be if every unsensed wall were a gap.
+fn Trial.hoped_gain(self, maze: Maze) -> Int {
+  hoped = plain_hoped_time(maze, @body.acceleration, @robot.map) else panic("it has raced")
+  @race_time() - hoped
+}
+
 fn expect_sound_search(maze: Maze, settings: Settings) {
-  plain = run(maze, Settings { ..settings, search_limit: :seconds(0) })
+  plain = run(maze, Settings { ..settings, search_limit: :seconds(0), margin: 0 })
   trial = run(maze, settings)
   expect trial.laps.first_items(2) == plain.laps.first_items(2)
   expect trial.robot.stage() == plain.robot.stage()
@@ -108,7 +115,7 @@ fn expect_sound_search(maze: Maze, settings: Settings) {
   }
 
   if plain.laps[1].end >= deadline {
-    expect trial.laps == plain.laps and not trial.robot.is_sure
+    expect trial.laps == plain.laps and trial.robot.confidence is :unsure
     return
   }
 
@@ -120,15 +127,21 @@ fn expect_sound_search(maze: Maze, settings: Settings) {
   (map, acceleration, time) = (trial.robot.map, settings.acceleration, trial.race_time())
   expect time == plain_best_time(maze, acceleration, (cell, side) => map.known_exit(cell, side))
   expect time <= plain.race_time()
-  if trial.robot.is_sure {
-    expect search.end <= deadline and time == plain_hoped_time(maze, acceleration, map)
-    expect time == plain_best_time(maze, acceleration, (cell, side) => maze.exit(cell, side))
-  } else {
+  best = plain_best_time(maze, acceleration, (cell, side) => maze.exit(cell, side))
+    else panic("the robot found a route")
+  margin = if settings.search_limit is :unlimited { 0 } else { settings.margin }
+  match trial.robot.confidence {
+    :sure => expect search.end <= deadline and trial.hoped_gain(maze) == 0 and time == best
+    :within_margin => {
+      expect search.end <= deadline and margin > 0
+      expect trial.hoped_gain(maze) <= margin and time - best <= margin
+    }
     // It has one straight to finish at most.
-    expect 0 <= search.end - deadline <= ticks_to_roll(15 * cell_length, acceleration) + 1
+    :unsure =>
+      expect 0 <= search.end - deadline <= ticks_to_roll(15 * cell_length, acceleration) + 1
   }
 
-  if plain.race_time() == plain_hoped_time(maze, acceleration, plain.robot.map) {
+  if plain.hoped_gain(maze) <= margin {
     expect search.path == [maze.start] and map == plain.robot.map
   }
 }
@@ -156,5 +169,50 @@ test "so it does in a full-size maze, whenever the time runs out" {
     range: each(90, Int.max_value()),
     allowance: each(1, Int.max_value()),
     search_limit: each(:seconds(20), :seconds(45), :seconds(70), :unlimited),
+  })
+}
+
+fn expect_margin_only_cuts_short(maze: Maze, settings: Settings) {
+  expect_sound_search(maze, settings)
+  trial = run(maze, settings)
+  full = run(maze, Settings { ..settings, margin: 0 })
+  if trial.robot.confidence is :within_margin {
+    // Until then, it has driven and paused just as it would with no margin.
+    (cut, whole) = (trial.laps[2], full.laps[2])
+    last = cut.pauses.size - 1
+    expect cut.path == whole.path.first_items(cut.path.size) and cut.end <= whole.end
+    expect cut.pauses[..last] == whole.pauses[..last]
+    expect cut.pauses[last].start == whole.pauses[last].start
+  } else {
+    expect trial.laps == full.laps and trial.robot.confidence == full.robot.confidence
+  }
+}
+
+test "a margin only cuts a search short, and costs the run no more than itself" (
+  recipe: Recipe,
+  build: Build,
+  seconds: ShortLimit?,
+  margin: SmallMargin,
+) {
+  maze = recipe.build()
+  if maze.goals.has(maze.start) { return }
+  expect_margin_only_cuts_short(maze, build.settings(limit_of(seconds), margin))
+}
+
+test "so it does in a full-size maze, whichever of the margin and the limit comes first" {
+  recipe = Recipe {
+    grid: Grid { width: 16, height: 16 },
+    seed: each(1, 2, 3),
+    opened: 15,
+    blocked: 20,
+    has_two_goals: false,
+  }
+
+  expect_margin_only_cuts_short(recipe.build(), Settings {
+    acceleration: 400,
+    range: 270,
+    allowance: 4,
+    search_limit: each(:seconds(70), :seconds(3600), :unlimited),
+    margin: each(1, 100, 300, 6000),
   })
 }
