@@ -13,6 +13,7 @@ Simulates a micromouse whose sensors, motors and planner share a 10 ms clock. Th
 | `--range MM` | How far the front, left and right sensors see, from 90 mm up. A cell is 180 mm | 270 |
 | `--think CELLS` | How many cells the planner may repair in a tick, from 1 up | 4 |
 | `--search SECONDS` | After the first trip, search for a quicker route until the robot is sure that there's none, or the trial's clock reaches this. A whole number from 0 to 3600, or `all` for no limit | 0 |
+| `--margin SECONDS` | The gain in the timed run that isn't worth searching for, from 0 to 60 with two decimal places at most. It has no effect with `--search all`, which always ends sure | 0 |
 | `--brief` | Print only the last two lines, or the line that says the goal is unreachable | |
 
 It prints a timeline of drives and pauses, the map that the robot made, and the timed run. `N3 E2` is three cells north and then two east. This is part of the second example:
@@ -40,7 +41,7 @@ The last line says `Sure` if the timed run would be no quicker even if every wal
     Timed run: 4.93 s for 10 cells and 6 turns, at up to 1.45 m/s.
     Not sure: an unseen route might take 2.77 s. The maze's best is 3.93 s.
 
-A search continues the timeline, and ends with `is sure of its route` or `runs out of search time`. The robot then goes home and races. With `--search all` in mazes/contest.txt, it's home at 236 s.
+A search continues the timeline, and ends with `is sure of its route` or `runs out of search time`. With a margin, it may end with `finds no gain worth looking for`, when an unseen route might be quicker but by no more than that. The robot then goes home and races. With `--search all` in mazes/contest.txt, it's home at 236 s. With `--search 3600 --margin 1`, it's home at 195 s, and its timed run is as quick.
 
 A maze is a text file like those in mazes/, or `-` for standard input. It has up to 16 x 16 cells, a closed outer wall, one `S` and at least one `G`. Posts are `o` or `+`. Input over a megabyte is refused.
 
@@ -49,7 +50,7 @@ The exit code is 0 after a timed run, 1 if the goal is unreachable (try mazes/se
 ## How it works
 On each tick, src/rig.stet passes what the body senses to the controller, and the controller's wheel speeds back to the body. The controller, in src/robot.stet, never gets the maze. Its planner (flood.stet while exploring, route.stet for the race) points the way only when its plan is ready. The pilot commits to one known passage at a time, and the drive always keeps room to stop in the last of them. So a late plan just means that the robot brakes and waits.
 
-A search uses the same table for three plans in turn. The robot times its quickest known route. It plans again with unsensed walls as gaps, and if that's quicker, picks an unsensed wall on that route (choice.stet). Then it floods its way to that wall, and begins again. The report's last line is worked out separately, in verdict.stet.
+A search uses the same table for three plans in turn. The robot times its quickest known route. It plans again with unsensed walls as gaps, and if that's quicker by more than the margin, picks an unsensed wall on that route (choice.stet). Then it floods its way to that wall, and begins again. The report's last line is worked out separately, in verdict.stet.
 
 ## What's proved
 These hold for every maze and every setting, with or without a search, from when the maze has been read until the report is written. The claims on `trial.run`, `Rig` and `Robot` state most of them, and the longer arguments are in src/proofs/.

@@ -1,4 +1,5 @@
-// mouse MAZE [--accel A] [--range MM] [--think CELLS] [--search SECONDS] [--brief]
+// mouse MAZE [--accel A] [--range MM] [--think CELLS] [--search SECONDS] [--margin SECONDS]
+//   [--brief]
 import cli
 import io
 import system
@@ -21,6 +22,9 @@ const max_input_bytes = 1 << 20
 type Hundredths = Decimal(2)
 type MetricAcceleration = Hundredths where 0.5 <= it <= 50
 
+// The same range as search_limit.Margin, in seconds. A tick is a hundredth.
+type MarginSeconds = Hundredths where 0 <= it <= 60
+
 // Sends a robot to explore a maze, and then to race the best route that it knows.
 data Options {
   maze: cli.FileOrDash,           // a maze in micromouse text format, or - for standard input
@@ -29,7 +33,8 @@ data Options {
   think: Allowance = 4,           // how many cells the planner may repair in each 10 ms tick
   // search for a quicker route until this time, up to 3600, or all
   search: SearchLimit = :seconds(0),
-  brief: Bool,  // print only the result
+  margin: MarginSeconds = 0,  // the gain that isn't worth searching for. --search all ignores it
+  brief: Bool,                // print only the result
 }
 
 Options is cli.Cli {
@@ -37,7 +42,8 @@ Options is cli.Cli {
   accel as "--accel A",
   range as "--range MM",
   think as "--think CELLS",
-  search as "--search SECONDS"
+  search as "--search SECONDS",
+  margin as "--margin SECONDS"
 }
 
 fn read_maze(file: cli.FileOrDash) -> mazes.Maze {
@@ -63,6 +69,7 @@ fn main() -> u8 {
     range: options.range,
     allowance: options.think,
     search_limit: options.search,
+    margin: u16(options.margin.units),
   }
 
   outcome = trial.run(maze, settings)

@@ -2,7 +2,7 @@
 import server/scenarios { CommandResult, run_command, write_file }
 import ./grid { Cell, Heading, column_of, row_of }
 import ./picture { cell_name }
-import ./samples { Build, Recipe, ShortLimit, file_of, limit_of, plain_distances }
+import ./samples { Build, Recipe, ShortLimit, SmallMargin, file_of, limit_of, plain_distances }
 
 const small: Str = embed "../mazes/small.txt"
 const sealed: Str = embed "../mazes/sealed.txt"
@@ -190,6 +190,84 @@ test "in the contest maze, it's sure and home by 400 s" with scenarios {
   })
 }
 
+// After the first trip, an unseen route might gain 2.16 s. After one look, it might gain 1.00 s.
+test "it sets out only for a gain of more than the margin" with scenarios {
+  with_tool(() => {
+    expect run_command("- --search 600 --margin {each("2.16", "60")} --brief", input: detour)
+      == CommandResult { stdout: unsure_of_detour }
+    expect run_command("- --search 600 --margin {each("2.15", "1")} --brief", input: detour)
+      == CommandResult { stdout: unsure_of_detour.replace("2.77", "3.93") }
+    expect run_command("- --search 600 --margin 0.99 --brief", input: detour) == CommandResult {
+      stdout: "Timed run: 3.93 s for 10 cells and 4 turns, at up to 1.45 m/s.\n" + sure,
+    }
+  })
+}
+
+test "when the margin ends a search, it goes home without saying that it's sure" with scenarios {
+  with_tool(() => {
+    expect search_lines("--search 600 --margin 2.16", detour) == [
+      "11.26 s F1 is back at the start",
+      "11.26 s F1 thinks for 0.31 s, repairing 121 cells",
+      "11.57 s F1 finds no gain worth looking for",
+    ]
+
+    expect search_lines("--search 600 --margin 2.15", detour)[1..] == [
+      "11.26 s F1 thinks for 0.38 s, repairing 151 cells",
+      "11.64 s F1 drives N3",
+      "12.72 s F4 thinks for 0.29 s, repairing 113 cells",
+      "13.01 s F4 finds no gain worth looking for",
+      "13.01 s F4 thinks for 0.05 s, repairing 20 cells",
+      "13.06 s F4 drives S3",
+      "14.14 s F1 is back at the start",
+    ]
+  })
+}
+
+test "in the contest maze, a margin of a second saves the last four looks" with scenarios {
+  with_tool(() => {
+    expect run_command("- --search 600 --margin 1 --brief", input: contest) == CommandResult {
+      stdout: "Timed run: 19.19 s for 48 cells and 23 turns, at up to 2.24 m/s.\n"
+        + "Not sure: an unseen route might take 18.36 s. The maze's best is 19.19 s.\n",
+    }
+
+    lines = search_lines("--search 600 --margin 1", contest)
+    expect lines.has("178.79 s N10 finds no gain worth looking for")
+    expect lines.last() == "195.06 s A1 is back at the start"
+
+    expect run_command("- --search all --margin 0 --brief", input: contest) == CommandResult {
+      stdout: "Timed run: 19.19 s for 48 cells and 23 turns, at up to 2.24 m/s.\n" + sure,
+    }
+  })
+}
+
+test "a margin starts no search, and leaves alone one that's sure or out of time" with scenarios {
+  with_tool(() => {
+    expect run_command("- --margin 0.5 --brief", input: detour)
+      == CommandResult { stdout: unsure_of_detour }
+    expect run_command("sealed --search 600 --margin 60 --brief")
+      == CommandResult { exit_code: 1, stdout: unreachable }
+
+    (options, margin, maze) = each(
+      ("", "0.5", detour),
+      ("--search 600", "0", detour),
+      ("--search 600", "60", sealed),
+      ("--search 600", "60", small),
+      ("--search 12", "2.15", detour),
+      ("--search 13", "2.15", detour),  // The margin would have ended it a tick later.
+    )
+
+    expect run_command("- --margin {margin} {options}", input: maze)
+      == run_command("- {options}", input: maze)
+  })
+}
+
+test "with no limit, it ends sure whatever the margin" with scenarios {
+  with_tool(() => {
+    expect run_command("- --search all --margin {each("1", "60")}", input: detour)
+      == run_command("- --search all", input: detour)
+  })
+}
+
 // Drives the legs in a part of the report through the real maze, from its start, and checks the
 // cell that each line names. Returns each cell that it leaves and its heading, and where it ends.
 fn retrace(maze: mazes.Maze, timeline: Str) -> (List<(Cell, Heading)>, Cell) {
@@ -216,13 +294,15 @@ test "the report tells of drives that the maze allows, and ends as a plain searc
   recipe: Recipe,
   build: Build,
   seconds: ShortLimit?,
+  margin: SmallMargin,
 ) with scenarios {
   maze = recipe.build()
   if maze.goals.has(maze.start) { return }
 
   Settings { acceleration, range, allowance, .. } = build.settings()
   accel = "{acceleration / 100}.{(acceleration % 100).zero_pad(2)}"
-  search = each("", " --search {limit_of(seconds)}")
+  limit = " --search {limit_of(seconds)}"
+  search = each("", limit, "{limit} --margin {margin / 100}.{(margin % 100).zero_pad(2)}")
   with_tool(() => {
     outcome = run_command(
       "- --accel {accel} --range {range} --think {allowance}{search}",
@@ -244,8 +324,9 @@ test "the report tells of drives that the maze allows, and ends as a plain searc
     expect sections[6].contains(" for {race.size} cell")
 
     // Passing through a goal or the start in a search is no event.
-    endings =
-      sections[1].count("is sure of its route") + sections[1].count("runs out of search time")
+    endings = sections[1].count("is sure of its route")
+      + sections[1].count("finds no gain worth looking for")
+      + sections[1].count("runs out of search time")
     expect sections[1].count("reaches the goal") == 1 and endings <= Int(not search.is_empty())
     expect sections[1].count("is back at the start") <= 1 + endings
 
@@ -279,6 +360,15 @@ test "a bad search limit exits with 2" with scenarios {
   with_tool(() => {
     expect run_command("small --search={each("3601", "65536", "-1", "1.5", "ALL", "")}")
       == refusal("--search must be a whole number from 0 to 3600, or all (see --help)")
+  })
+}
+
+test "a bad margin exits with 2" with scenarios {
+  with_tool(() => {
+    expect run_command("small --search 600 --margin {each("60.01", "655.36", "-0.01")}")
+      == refusal("--margin must be 0 to 60 (see --help)")
+    expect run_command("small --margin={each("0.505", "1s", "all", "nan", "")}")
+      == refusal("--margin has to be a number with at most 2 decimal places (see --help)")
   })
 }
 

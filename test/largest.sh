@@ -48,6 +48,12 @@ for accel in 0.5 50; do
         grep -q 'is sure of its route$' out
         grep -q '^Sure: ' out
       done
+
+      for margin in 0.01 60; do
+        "$PROGRAM" "$(dirname "$0")/../mazes/contest.txt" "$@" --search 3600 --margin $margin > out
+        grep -q '^Timed run: ' out
+      done
+      grep -q 'finds no gain worth looking for$' out
     done
   done
 done
