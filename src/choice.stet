@@ -97,7 +97,8 @@ pub fn Choice.look(self) -> Look? {
 // one call to the next.
 pub fn Choice.repair_one(edit self, map: WallMap) -> Bool {
   claim changed_cells(old @route.ticks, @route.ticks) <= Int(result)
-  claim @start == old @start and @route.acceleration == old @route.acceleration
+  claim @start == old @start and @margin == old @margin
+  claim @route.acceleration == old @route.acceleration
 
   // It settles in the end, and then stays as it is.
   claim result == not (old self).is_settled()
@@ -116,7 +117,10 @@ pub fn Choice.repair_one(edit self, map: WallMap) -> Bool {
 // Goes one cell further along the route.
 fn Choice.follow(edit self, map: WallMap) {
   proved require @route.is_settled(), not @is_settled()
-  claim @route == old @route and @start == old @start and @time_to_beat == old @time_to_beat
+  claim @route == old @route
+    and @start == old @start
+    and @margin == old @margin
+    and @time_to_beat == old @time_to_beat
   claim every goals: CellSet {
     if (old self).is_sound(map, goals) {
       @is_on_route(map, goals) and @work_left() < (old self).work_left()

@@ -68,6 +68,7 @@ pub type Robot {
   claim if @task is :choosing(choice) {
     choice.is_sound(@map, @goals)
       and choice.start == @start
+      and choice.margin == @margin_in_force()
       and choice.route.acceleration == @pilot.drive.acceleration
   }
 
@@ -87,10 +88,15 @@ pub type Robot {
   // It only gives up if the walls on its map leave no way to a goal.
   claim if @task is :gave_up { @map.cuts_off(@start, @goals) }
 
-  // It's only sure if its map says so, and doesn't race until it's sure or out of time.
-  claim if @confidence is :sure {
-    @knows_the_quickest() and @task is :returning(_) | :racing(_, _) | :finished
+  // It's only sure, or within the margin, if its map says so. It settles for the second only if
+  // it has both a margin and a time limit.
+  claim if @confidence is :sure { @knows_the_quickest(margin: 0) }
+  claim if @confidence is :within_margin {
+    @knows_the_quickest(@margin) and @margin > 0 and @search_limit is :seconds(_)
   }
+
+  // Either one ends the search, and it doesn't race until then or until it's out of time.
+  claim if @confidence is not :unsure { @task is :returning(_) | :racing(_, _) | :finished }
   claim if @task is :racing(_, _) | :finished { not @has_to_search() }
 
   // It stands still to time and to choose, since those ignore its sensors.
@@ -155,8 +161,8 @@ fn Robot.margin_in_force(self) -> Margin {
   if @search_limit is :unlimited { 0 } else { @margin }
 }
 
-pub spec fn Robot.knows_the_quickest(self) -> Bool {
-  shows_the_quickest(@map, @start, @goals, @pilot.drive.acceleration)
+pub spec fn Robot.knows_the_quickest(self, margin: Int) -> Bool {
+  shows_the_quickest(@map, @start, @goals, @pilot.drive.acceleration, margin)
 }
 
 pub spec fn Robot.is_exploring(self) -> Bool {
@@ -170,7 +176,9 @@ pub spec fn Robot.may_move_on_to(self, next: Stage) -> Bool {
     (:returning, :racing) => @pilot.stop == @start and not @has_to_search()
     (:returning, :timing) => @pilot.stop == @start and @has_to_search()
     (:timing, :choosing) | (:looking, :timing) => @has_to_search()
-    (:choosing, :looking) => @has_to_search() and not @knows_the_quickest()
+    (:choosing, :looking) => @has_to_search()
+      and not @knows_the_quickest(margin: 0)
+      and (@search_limit is :unlimited or not @knows_the_quickest(@margin))
     (:timing | :choosing | :looking, :returning) => @pilot.stop != @start
     (:timing | :choosing | :looking, :racing) => @pilot.stop == @start
     (:seeking, :gave_up) => true

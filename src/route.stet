@@ -169,18 +169,20 @@ pub spec fn can_finish(
   }
 }
 
-// What it is to be sure: no route would be quicker even if every unsensed wall were a gap.
+// Whether no route would be quicker by more than the margin, even if every unsensed wall were a
+// gap. With a margin of 0, that's what it is to be sure.
 pub spec fn shows_the_quickest(
   map: WallMap,
   from: Cell,
   goals: CellSet,
   acceleration: Acceleration,
+  margin: Int,
 ) -> Bool {
   opaque
 
   every run: Run {
     if is_route(run.legs, map.hopeful(), from, goals) {
-      can_finish(map, from, goals, acceleration, run_time(run.legs, acceleration))
+      can_finish(map, from, goals, acceleration, run_time(run.legs, acceleration) + margin)
     }
   }
 }

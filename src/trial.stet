@@ -50,11 +50,18 @@ pub fn run(maze: Maze, settings: Settings) -> Trial {
 
   // It's sure only when no route in the maze is quicker, and with no limit it always ends sure.
   claim if result.robot.confidence is :sure {
-    has_the_best_route(result.robot.map, maze, settings.acceleration)
+    has_the_best_route(result.robot.map, maze, settings.acceleration, margin: 0)
   }
 
   claim if settings.search_limit is :unlimited and not maze.has_no_solution() {
     result.robot.confidence is :sure
+  }
+
+  // The margin ends a search only when no route in the maze is quicker by more than that, and a
+  // margin of 0 never does.
+  claim if result.robot.confidence is :within_margin {
+    settings.margin > 0
+      and has_the_best_route(result.robot.map, maze, settings.acceleration, settings.margin)
   }
 
   var rig = Rig.new(maze, settings), laps = List<Lap>()
@@ -80,7 +87,8 @@ pub fn run(maze: Maze, settings: Settings) -> Trial {
     step = rig.tick() catch crash { panic("the robot crashed: {crash.message}") }
     stage = lap_stage(rig.robot.stage()) else {
       proof ends_rightly(rig)
-      proof sure_is_right(rig.robot.map, maze, settings.acceleration)
+      proof sure_is_right(rig.robot.map, maze, settings.acceleration, margin: 0)
+      proof sure_is_right(rig.robot.map, maze, settings.acceleration, settings.margin)
       return Trial { laps, robot: rig.robot, body: rig.body }
     }
 

@@ -24,11 +24,23 @@ pub spec fn is_real_route(legs: [Leg], maze: Maze, from: Cell) -> Bool {
     and is_real_route(legs[1..], maze, leg.end(from))
 }
 
-// Whether no route in the real maze is quicker than one that the map knows.
-pub spec fn has_the_best_route(map: WallMap, maze: Maze, acceleration: Acceleration) -> Bool {
+// Whether no route in the real maze is quicker than one that the map knows, by more than the
+// margin.
+pub spec fn has_the_best_route(
+  map: WallMap,
+  maze: Maze,
+  acceleration: Acceleration,
+  margin: Int,
+) -> Bool {
   every run: Run {
     if is_real_route(run.legs, maze, maze.start) {
-      can_finish(map, maze.start, maze.goals, acceleration, run_time(run.legs, acceleration))
+      can_finish(
+        map,
+        maze.start,
+        maze.goals,
+        acceleration,
+        run_time(run.legs, acceleration) + margin,
+      )
     }
   }
 }
@@ -36,11 +48,11 @@ pub spec fn has_the_best_route(map: WallMap, maze: Maze, acceleration: Accelerat
 // The map has to show a way from the start to a goal.
 pub fn judge(maze: Maze, map: WallMap, acceleration: Acceleration) -> Verdict {
   claim if map.leads_to(maze.start, maze.goals) {
-    (result is :sure) == shows_the_quickest(map, maze.start, maze.goals, acceleration)
+    (result is :sure) == shows_the_quickest(map, maze.start, maze.goals, acceleration, margin: 0)
   }
 
   claim if map.leads_to(maze.start, maze.goals) and is_true_map(map, maze) and result is :sure {
-    has_the_best_route(map, maze, acceleration)
+    has_the_best_route(map, maze, acceleration, margin: 0)
   }
 
   known = plan(maze, map, acceleration)
@@ -48,8 +60,8 @@ pub fn judge(maze: Maze, map: WallMap, acceleration: Acceleration) -> Verdict {
   proof if map.leads_to(maze.start, maze.goals) {
     a_known_way_has_a_time(known, map, maze.goals, maze.start)
     times_are_exact(known, map, maze.goals, maze.start)
-    tables_tell_if_sure(hoped, map, maze.goals, maze.start, known.ticks[maze.start])
-    if is_true_map(map, maze) { sure_is_right(map, maze, acceleration) }
+    tables_tell_if_sure(hoped, map, maze.goals, maze.start, known.ticks[maze.start], margin: 0)
+    if is_true_map(map, maze) { sure_is_right(map, maze, acceleration, margin: 0) }
   }
 
   if known.ticks[maze.start] <= hoped.ticks[maze.start] { return :sure }

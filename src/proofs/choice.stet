@@ -1,4 +1,5 @@
-// Why a choice settles, and why it finds a wall to look at just when the robot isn't sure.
+// Why a choice settles, and why it finds a wall to look at just when there's more to gain than
+// the margin.
 part of choice
 
 spec fn Choice.is_at_start(self) -> Bool { @at == @start and @leg.cells == 0 and @farthest is none }
@@ -7,7 +8,7 @@ spec fn Choice.is_at_start(self) -> Bool { @at == @start and @leg.cells == 0 and
 spec fn Choice.is_on_route(self, map: WallMap, goals: CellSet) -> Bool {
   end = @leg.end(@at)
   @route.is_settled()
-    and @route.ticks[@start] < @time_to_beat
+    and @gain() > @margin
     and @route.ticks[end] != unreached
     and @leg.is_clear(map.hopeful(), @at)
     and map.hopeful().leads_to(@at, CellSet.of(@start))
@@ -43,6 +44,7 @@ proof fn a_step_stays_on_route(before: Choice, after: Choice, map: WallMap, goal
   require before.is_on_route(map, goals)
   require after.route == before.route,
     after.start == before.start,
+    after.margin == before.margin,
     after.time_to_beat == before.time_to_beat
   require after.leg.heading == before.leg.heading, after.leg.cells + 1 == before.leg.cells
   require map.hopeful().known_exit(before.at, before.leg.heading) == after.at
@@ -63,16 +65,19 @@ proof fn a_step_stays_on_route(before: Choice, after: Choice, map: WallMap, goal
   }
 }
 
-// A settled choice has no look just when the robot is sure. Its look is at an unsensed wall, which
-// isn't known to be walled off.
+// A settled choice has no look just when the robot is within the margin, and no gain just when it's
+// sure. Its look is at an unsensed wall, which isn't known to be walled off.
 pub proof fn a_settled_choice_is_right(choice: Choice, map: WallMap, goals: CellSet) {
   require choice.is_sound(map, goals), choice.is_settled()
   claim (choice.look() is none)
-    == shows_the_quickest(map, choice.start, goals, choice.route.acceleration)
+    == shows_the_quickest(map, choice.start, goals, choice.route.acceleration, choice.margin)
+  claim (choice.gain() <= 0)
+    == shows_the_quickest(map, choice.start, goals, choice.route.acceleration, margin: 0)
   claim if choice.look() is some(look) {
     not look.is_over(map) and map.hopeful().leads_to(look.cell, CellSet.of(choice.start))
   }
 
-  tables_tell_if_sure(choice.route, map, goals, choice.start, choice.time_to_beat)
+  tables_tell_if_sure(choice.route, map, goals, choice.start, choice.time_to_beat, margin: 0)
+  tables_tell_if_sure(choice.route, map, goals, choice.start, choice.time_to_beat, choice.margin)
   a_goal_takes_no_time(map, choice.at, goals, choice.route.acceleration)
 }

@@ -72,26 +72,35 @@ pub proof fn a_leg_adds_its_time(
   }
 }
 
-// The robot is sure just when the hopeful plan doesn't beat the quickest known time.
+// The robot is sure just when the hopeful plan doesn't beat the quickest known time, and
+// within a margin just when it doesn't beat it by more.
 pub proof fn tables_tell_if_sure(
   hoped: Route,
   map: WallMap,
   goals: CellSet,
   from: Cell,
   known: u16,
+  margin: Int,
 ) {
-  require hoped.is_sound(map.hopeful(), goals), hoped.is_settled()
+  require hoped.is_sound(map.hopeful(), goals), hoped.is_settled(), margin >= 0
   require can_finish(map, from, goals, hoped.acceleration, known)
   require not can_finish(map, from, goals, hoped.acceleration, known - 1)
-  claim shows_the_quickest(map, from, goals, hoped.acceleration) == (hoped.ticks[from] >= known)
+  claim shows_the_quickest(map, from, goals, hoped.acceleration, margin)
+    == (Int(known) - hoped.ticks[from] <= margin)
 
   times_are_exact(hoped, map.hopeful(), goals, from)
-  if hoped.ticks[from] < known {
-    prove can_finish(map.hopeful(), from, goals, hoped.acceleration, known - 1)
+  if Int(known) - hoped.ticks[from] > margin {
+    prove can_finish(map.hopeful(), from, goals, hoped.acceleration, known - margin - 1)
   } else {
     prove every run: Run {
       if is_route(run.legs, map.hopeful(), from, goals) {
-        can_finish(map, from, goals, hoped.acceleration, run_time(run.legs, hoped.acceleration))
+        can_finish(
+          map,
+          from,
+          goals,
+          hoped.acceleration,
+          run_time(run.legs, hoped.acceleration) + margin,
+        )
       }
     } by {
       no_route_is_quicker(hoped, map.hopeful(), goals, from, run.legs)
@@ -150,8 +159,10 @@ pub proof fn learning_keeps_it_sure(
   acceleration: Acceleration,
 ) {
   require after.has_learned(before, sighting)
-  claim if shows_the_quickest(before, from, goals, acceleration) {
-    shows_the_quickest(after, from, goals, acceleration)
+  claim every margin: Int {
+    if shows_the_quickest(before, from, goals, acceleration, margin) {
+      shows_the_quickest(after, from, goals, acceleration, margin)
+    }
   }
 
   more_gaps_are_no_slower(before, after, from, goals, acceleration)

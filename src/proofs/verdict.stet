@@ -1,10 +1,10 @@
 // Why being sure of a true map rules out a quicker route in the maze.
 part of verdict
 
-pub proof fn sure_is_right(map: WallMap, maze: Maze, acceleration: Acceleration) {
+pub proof fn sure_is_right(map: WallMap, maze: Maze, acceleration: Acceleration, margin: Int) {
   require is_true_map(map, maze)
-  claim if shows_the_quickest(map, maze.start, maze.goals, acceleration) {
-    has_the_best_route(map, maze, acceleration)
+  claim if shows_the_quickest(map, maze.start, maze.goals, acceleration, margin) {
+    has_the_best_route(map, maze, acceleration, margin)
   }
 
   prove every run: Run {
