@@ -261,6 +261,13 @@ test "a margin starts no search, and leaves alone one that's sure or out of time
   })
 }
 
+test "a choice that's finished just as the time runs out still counts" with scenarios {
+  with_tool(() => {
+    expect search_lines("--accel 6 --think 2 --search 10 --margin 60", detour).last()
+      == "10.00 s F1 finds no gain worth looking for"
+  })
+}
+
 test "with no limit, it ends sure whatever the margin" with scenarios {
   with_tool(() => {
     expect run_command("- --search all --margin {each("1", "60")}", input: detour)
