@@ -87,6 +87,8 @@ pub fn run(maze: Maze, settings: Settings) -> Trial {
     step = rig.tick() catch crash { panic("the robot crashed: {crash.message}") }
     stage = lap_stage(rig.robot.stage()) else {
       proof ends_rightly(rig)
+
+      // What the map shows holds in the maze, whether the robot is sure or within the margin.
       proof sure_is_right(rig.robot.map, maze, settings.acceleration, margin: 0)
       proof sure_is_right(rig.robot.map, maze, settings.acceleration, settings.margin)
       return Trial { laps, robot: rig.robot, body: rig.body }
