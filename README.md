@@ -62,7 +62,8 @@ These hold for every maze and every setting, with or without a search, from when
 - **A finished plan is the best on its map.** While exploring, it gives the fewest steps, with unseen walls taken as gaps. For the race, it gives the least time through known passages, where each leg costs a quarter turn and a straight. That those costs are the body's real times is only tested.
 - **The race keeps to its plan.** The robot commits to the whole of one straight before it chooses the next, and each begins a quickest route from there, by those costs.
 - **"Sure" is right.** The robot or the report's verdict is sure only when no route in the maze is quicker than the quickest known one, by those costs. The verdict is sure exactly when taking unsensed walls as gaps would give no quicker route.
-- **A search ends as it should.** With `all`, a trial whose goal is reachable ends sure. The robot sets out only when it isn't sure, commits to no more of the search once its clock reaches the limit, and doesn't race until it's sure or out of time.
+- **A search ends as it should.** With `all`, a trial whose goal is reachable ends sure, whatever the margin. The robot sets out only when it isn't sure, commits to no more of the search once its clock reaches the limit, and doesn't race until it's sure, within the margin or out of time.
+- **A margin costs no more than itself.** When the margin ends a search, no route in the maze beats the quickest known one by more than the margin, by those costs. Except with `all`, the robot sets out only when taking unsensed walls as gaps would gain more than the margin. A margin of 0 never ends a search.
 - **Its quickest known route never gets slower** from one tick to the next. That the first trip is the same with a search as without, so that a search never slows the timed run, is only tested.
 - **Nothing in the body or the controller panics or overflows,** and the controller doesn't allocate as it senses or ticks.
 
@@ -74,7 +75,8 @@ The body still checks each tick for a crash, though none can happen. The tallies
 ## What's only tested
 - The timed run takes as long as a plain search's best through the known passages, and a move takes as long as Newton's laws say, to a tick or two. The planner's time for each turn and straight is checked against the drive at every acceleration.
 - The map has every wall that a beam has reached while exploring or searching, and changing all the others changes nothing that the robot does. The test works out the beams from the wheels alone.
-- The robot sets out only for an unsensed wall on a route that could beat its quickest known one, and commits to no more moves toward it once that route is blocked. It's home by 400 s in the contest maze.
+- The robot sets out only for an unsensed wall on a route that could beat its quickest known one by more than any margin that applies, and commits to no more moves toward it once that route is blocked. It's home by 400 s in the contest maze.
+- A margin only cuts a search short. Until then the robot drives and pauses as it would with none, and a trial that the margin doesn't end is unchanged. A robot that finds nothing at all to gain says that it's sure, whatever the margin.
 - The two times in a `Not sure` line are those of a plain search, and the robot's clock is the timeline's.
 - The robot keeps 856 bytes from tick to tick, with two bits for each wall. That leaves out its call stack (see NOTES.md).
 - Reading the maze file and the options, the record of laps and pauses, the report and the exit codes.
