@@ -53,21 +53,27 @@ On each tick, src/rig.stet passes what the body senses to the controller, and th
 A search uses the same table for three plans in turn. The robot times its quickest known route. It plans again with unsensed walls as gaps, and if that's quicker by more than the margin, picks an unsensed wall on that route (choice.stet). Then it floods its way to that wall, and begins again. The report's last line is worked out separately, in verdict.stet.
 
 ## What's proved
-These hold for every maze and every setting, with or without a search, from when the maze has been read until the report is written. The claims on `trial.run`, `Rig` and `Robot` state most of them, and the longer arguments are in src/proofs/.
-- **Every trial ends, with the right answer.** The robot gives up exactly when no route leads from the start to a goal. Otherwise it goes to a goal, comes back to the start, searches if there's time, races from the start, and stops in the middle of a goal.
-- **It brakes in time.** The body never hits a wall, skids or turns off center, however late the plan is. The room in which the drive can stop is always exactly what's left of the turn, or the body's distance to the middle of the last cell that the pilot committed to. It grows only by one cell or one turn at a time.
+These hold for every maze and every setting, with or without a search.
+- **Every trial ends.** The robot gives up exactly when no route leads from the start to a goal. Otherwise it goes to a goal, comes back to the start, searches if there's time, races from the start, and stops in the middle of a goal.
+- **It brakes in time.** However late its plan is, it has room to stop in the middle of the last cell that it has committed to. It never hits a wall, skids or turns off center.
 - **It drives only through passages that it knows are open,** while exploring, searching and racing.
 - **Its map is never wrong.** It starts with no inner walls known, and learns only of a wall or gap that a beam falls on, within range and with no wall in between.
-- **It keeps to its allowance.** A tick changes the planner's number for no more cells than `--think` allows, apart from clearing the table for a new plan. This counts cells, and not processor time.
-- **A finished plan is the best on its map.** While exploring, it gives the fewest steps, with unseen walls taken as gaps. For the race, it gives the least time through known passages, where each leg costs a quarter turn and a straight. That those costs are the body's real times is only tested.
-- **The race keeps to its plan.** The robot commits to the whole of one straight before it chooses the next, and each begins a quickest route from there, by those costs.
-- **"Sure" is right.** The robot or the report's verdict is sure only when no route in the maze is quicker than the quickest known one, by those costs. The verdict is sure exactly when taking unsensed walls as gaps would give no quicker route.
-- **A search ends as it should.** With `all`, a trial whose goal is reachable ends sure, whatever the margin. The robot sets out only when it isn't sure, commits to no more of the search once its clock reaches the limit, and doesn't race until it's sure, within the margin or out of time.
-- **A margin costs no more than itself.** When the margin ends a search, no route in the maze beats the quickest known one by more than the margin, by those costs. Except with `all`, the robot sets out only when taking unsensed walls as gaps would gain more than the margin. A margin of 0 never ends a search.
-- **Its quickest known route never gets slower** from one tick to the next. That the first trip is the same with a search as without, so that a search never slows the timed run, is only tested.
+- **It keeps to its allowance.** In a tick, it changes the distance or time of no more cells than `--think` allows, apart from clearing them all for a new plan. This counts cells, and not processor time.
+- **A finished plan is the best on its map.** While exploring, it gives the fewest steps, with unsensed walls taken as gaps. For the race, it gives the quickest route through known passages.
+- **The race keeps to its plan.** The robot follows a quickest known route, one whole straight after another.
+- **"Sure" is right.** The robot or the report is sure only when no route in the maze is quicker than the quickest known one. The report is sure exactly when taking unsensed walls as gaps would give no quicker route.
+- **A search ends as it should.** The robot sets out only when it isn't sure, and begins no more of the search's moves once it's out of time. It doesn't race until it's sure, within the margin or out of time. With `all`, a trial whose goal is reachable ends sure, whatever the margin.
+- **A margin costs no more than itself.** When the margin ends a search, no route in the maze beats the quickest known one by more than the margin. Except with `all`, the robot sets out only when taking unsensed walls as gaps would gain more than the margin. A margin of 0 never ends a search.
+- **Its quickest known route never gets slower** as it explores. That a search never slows the timed run also needs the first trip to be the same with a search as without, which is only tested.
 - **Nothing in the body or the controller panics or overflows,** and the controller doesn't allocate as it senses or ticks.
 
-The proofs are about the simulated body in src/body.stet, whose sensors and wheels are exact. They take the meaning of a wall and a neighbor from `Maze.exit` and `Grid.edge`, which the code uses too. That edges join just the neighboring cells is proved, and that the walls are those in the file is only tested.
+The proofs have these limits:
+- They cover the trial, and the decision between `Sure` and `Not sure`. Reading the maze and the options is only tested, and so is printing the report, with all of its words and figures.
+- "Quicker" goes by the planner's times, which count a quarter turn and a straight from rest to rest for each leg of a route. That the timed run really takes that long, less its first turn, is only tested.
+- "Out of time" goes by the robot's own clock. That this happens at `--search` seconds on the timeline is only tested.
+- The body is the simulated one in src/body.stet, whose sensors and wheels are exact.
+
+The claims on `trial.run`, `Rig` and `Robot` state most of these rules, and the longer arguments are in src/proofs/.
 
 ## What's checked as it runs
 The body still checks each tick for a crash, though none can happen. The tallies of ticks and repairs are checked for overflow, and so is the arithmetic that reads the maze and writes the report.
