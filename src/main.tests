@@ -2,6 +2,7 @@
 import server/scenarios { CommandResult, run_command, write_file }
 import ./grid { Cell, Heading, column_of, row_of }
 import ./picture { cell_name }
+import ./robot { memory_bytes }
 import ./samples { Build, Recipe, ShortLimit, SmallMargin, file_of, limit_of, plain_distances }
 
 const small: Str = embed "../mazes/small.txt"
@@ -316,9 +317,15 @@ test "the report tells of drives that the maze allows, and ends as a plain searc
       input: file_of(maze),
     )
     sections = outcome.stdout.split_text("\n\n").list()
-    expect sections[0].contains(
-      "at {accel} m/s², senses {range} mm\nBrain   repairs {allowance} cell"
-    )
+    expect sections[0].lines() == [
+      "Maze    {maze.grid.width} x {maze.grid.height} cells",
+      "Body    accelerates at {accel} m/s², senses {range} mm",
+      "Brain   repairs {allowance.with_noun("cell", "cells")} a tick, "
+        + "in {memory_bytes} bytes of memory plus its call stack",
+    ]
+
+    // Only that line speaks of memory, so the figure never comes without what it leaves out.
+    expect outcome.stdout.count("bytes") == 1
 
     (_, end) = retrace(maze, sections[1].trim_prefix("EXPLORATION\n"))
     if not plain_distances(maze.goals, (cell, side) => maze.exit(cell, side)).has(maze.start) {
