@@ -30,7 +30,7 @@ These hold throughout a search too.
 - The allowance pays for repairs, in exploring, searching and planning the race. A repair changes one cell's distance or time at most, and counts even if it changes nothing. Recording a sighting, clearing the table for a new plan and reading the next move from a finished plan are free.
 - It reaches the goal by stopping in the middle of any G cell.
 - The stopwatch runs from its first forward movement to that stop, so planning and lining up aren't timed.
-- The kilobyte, and the memory figure, cover all that the controller keeps from tick to tick. They leave out the call stack, the simulated body and the report.
+- The kilobyte, and the memory figure, cover all that the controller keeps from tick to tick. They leave out the simulated body, the report and the call stack, and the heading says so of the stack.
 - The timeline lists drives, pauses and events. A turn gets no line.
 
 ## The search

@@ -1,6 +1,6 @@
 # Maze Mouse Trials
 
-Simulates a micromouse whose sensors, motors and planner share a 10 ms clock. The robot explores a maze to the goal and back, searches on for a quicker route if it's given the time, and then races the quickest route that it knows. It keeps two bits for each wall and repairs its flood-fill map a few cells a tick as it rolls, in 856 bytes of memory.
+Simulates a micromouse whose sensors, motors and planner share a 10 ms clock. The robot explores a maze to the goal and back, searches on for a quicker route if it's given the time, and then races the quickest route that it knows. It keeps two bits for each wall and repairs its flood-fill map a few cells a tick as it rolls, in 856 bytes of memory plus its call stack. A search needs about 370 bytes of stack on x86-64, which makes over 1,200 in all, so a 1 KB chip may be too small.
 
     stet build
     tmp/main mazes/contest.txt

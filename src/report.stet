@@ -38,7 +38,7 @@ fn introduction(maze: Maze, settings: Settings) -> Text {
   """
     Maze    {maze.grid.width} x {maze.grid.height} cells
     Body    accelerates at {hundredths(settings.acceleration)} m/s², senses {settings.range} mm
-    Brain   repairs {settings.allowance.with_noun("cell", "cells")} a tick, in {memory_bytes} bytes of memory
+    Brain   repairs {settings.allowance.with_noun("cell", "cells")} a tick, in {memory_bytes} bytes of memory plus its call stack
 
     """
 }
