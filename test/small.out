@@ -1,6 +1,6 @@
 Maze    5 x 4 cells
 Body    accelerates at 20.00 m/s², senses 270 mm
-Brain   repairs 1 cell a tick, in 856 bytes of memory plus its call stack
+Brain   repairs 1 cell a tick, in 888 bytes of memory plus its call stack
 
 EXPLORATION
    0.00 s  A1   thinks for 0.19 s, repairing 19 cells
