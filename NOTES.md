@@ -11,7 +11,7 @@ These hold throughout a search too.
 4. It calls the goal unreachable only when that's true, and otherwise gets there.
 5. The timed run takes the quickest route that it knows.
 6. It never repairs more cells in a tick than it's allowed.
-7. All that it remembers fits in under a kilobyte, with two bits for each wall.
+7. All that it remembers fits in under a kilobyte, with two bits for each wall. The memory figure is the room that this really takes in the program built for x86-64, padding included.
 8. The robot or the report says "sure" only when no route in the maze is quicker.
 9. With `--search all`, every trial whose goal is reachable ends, and ends sure.
 10. A search never makes the timed run slower than without one, and never makes the robot give up on a goal that it can reach.

@@ -1,6 +1,6 @@
 # Maze Mouse Trials
 
-Simulates a micromouse whose sensors, motors and planner share a 10 ms clock. The robot explores a maze to the goal and back, searches on for a quicker route if it's given the time, and then races the quickest route that it knows. It keeps two bits for each wall and repairs its flood-fill map a few cells a tick as it rolls, in 856 bytes of memory plus its call stack. A search needs about 370 bytes of stack on x86-64, which makes over 1,200 in all, so a 1 KB chip may be too small.
+Simulates a micromouse whose sensors, motors and planner share a 10 ms clock. The robot explores a maze to the goal and back, searches on for a quicker route if it's given the time, and then races the quickest route that it knows. It keeps two bits for each wall and repairs its flood-fill map a few cells a tick as it rolls, in 888 bytes of memory plus its call stack. A search needs about 370 bytes of stack on x86-64, which makes over 1,200 in all, so a 1 KB chip may be too small.
 
     stet build
     tmp/main mazes/contest.txt
@@ -84,5 +84,5 @@ The body still checks each tick for a crash, though none can happen. The tallies
 - The robot sets out only for an unsensed wall on a route that could beat its quickest known one by more than any margin that applies, and commits to no more moves toward it once that route is blocked. It's home by 400 s in the contest maze.
 - A margin only cuts a search short. Until then the robot drives and pauses as it would with none, and a trial that the margin doesn't end is unchanged. A robot that finds nothing at all to gain says that it's sure, whatever the margin.
 - The two times in a `Not sure` line are those of a plain search, and the robot's clock is the timeline's.
-- The robot keeps 856 bytes from tick to tick, with two bits for each wall. That leaves out its call stack (see NOTES.md).
+- The memory figure, here and in the report, is what the robot keeps from tick to tick, and is under a kilobyte, with two bits for each wall. test/memory.sh measures a robot as `stet build` lays it out, padding included. No test measures the call stack, whose size was read from the machine code.
 - Reading the maze file and the options, the record of laps and pauses, the report and the exit codes.

@@ -19,8 +19,9 @@ import ./wall_map {
 }
 import ./wiring { Sighting, Wheels }
 
-// The size of a Robot, which is the same for every maze. A test measures it.
-pub const memory_bytes = 856
+// The room that a Robot takes in the program built for x86-64, which is the same for every maze.
+// test/memory.sh measures it. bytes.memory_size is only an estimate, and falls short.
+pub const memory_bytes = 888
 
 // How many cells the planner may repair in a tick.
 pub type Allowance = Int where it >= 1

@@ -1,14 +1,5 @@
-import bytes
 import ./rig { Rig }
 import ./samples { Build, Recipe, SmallMargin, plain_best_time }
-
-// memory_size rounds up to the allocator's blocks, so this measures enough robots to dwarf that.
-test "the robot fits in a kilobyte" {
-  robot = Robot.new(Grid { width: 16, height: 16 }, 0, CellSet.new(), 400, 4, :unlimited, 0)
-  copies = 8192
-  expect bytes.memory_size(List.filled(copies, robot)).map(size => size / copies) == memory_bytes
-  expect memory_bytes < 1000
-}
 
 test "it sets out for a wall on a route that would win, and stops when that's blocked" (
   recipe: Recipe,
