@@ -5,8 +5,8 @@ project=$(dirname "$0")/..
 
 # PROGRAM may be a development build, which lays a robot out differently from the program that's
 # shipped. So the robot is measured in a plain build.
-stet build "$project/test/memory/measure.stet" -o measure
-bytes=$(./measure)
+stet build "$project/tools/robot_size.stet" -o robot_size
+bytes=$(./robot_size)
 echo "a robot takes $bytes bytes"
 [ "$bytes" -lt 1000 ]
 
