@@ -16,6 +16,9 @@ const sure = "Sure: no route in this maze is quicker.\n"
 const unreachable =
   "The goal is unreachable: the walls that were sensed cut it off from the start.\n"
 
+const margin_ignored = "mouse: --search all ignores --margin. "
+  + "To stop by the margin, give --search a time, such as 3600.\n"
+
 const unsure_of_detour = """
   Timed run: 4.93 s for 10 cells and 6 turns, at up to 1.45 m/s.
   Not sure: an unseen route might take 2.77 s. The maze's best is 3.93 s.
@@ -269,10 +272,29 @@ test "a choice that's finished just as the time runs out still counts" with scen
   })
 }
 
-test "with no limit, it ends sure whatever the margin" with scenarios {
+test "with no limit, it ends sure whatever the margin, and says that it ignores it" with scenarios {
   with_tool(() => {
     expect run_command("- --search all --margin {each("1", "60")}", input: detour)
-      == run_command("- --search all", input: detour)
+      == CommandResult { ..run_command("- --search all", input: detour), stderr: margin_ignored }
+
+    expect run_command("- --search all --margin 2.16 --brief", input: detour) == CommandResult {
+      stdout: "Timed run: 3.93 s for 10 cells and 4 turns, at up to 1.45 m/s.\n" + sure,
+      stderr: margin_ignored,
+    }
+
+    expect run_command("sealed --margin 0.01 --search all --brief")
+      == CommandResult { exit_code: 1, stdout: unreachable, stderr: margin_ignored }
+  })
+}
+
+test "a margin of 0, or a refused maze or option, gets no word of the margin" with scenarios {
+  with_tool(() => {
+    expect run_command("small --search all --margin 0.00") == run_command("small --search all")
+    expect run_command("x --search all --margin 1") == refusal("\"x\": no such file or folder")
+    expect run_command("- --search all --margin 1", input: small.replace("G", " "))
+      == refusal("no cell is marked G, for the goal")
+    expect run_command("small --search all --margin 1 --think 0")
+      == refusal("--think must be at least 1 (see --help)")
   })
 }
 
