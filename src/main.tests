@@ -4,6 +4,7 @@ import ./grid { Cell, Heading, column_of, row_of }
 import ./picture { cell_name }
 import ./robot { memory_bytes }
 import ./samples { Build, Recipe, ShortLimit, SmallMargin, file_of, limit_of, plain_distances }
+import ./search_limit { Margin }
 
 const small: Str = embed "../mazes/small.txt"
 const sealed: Str = embed "../mazes/sealed.txt"
@@ -370,6 +371,32 @@ test "the report tells of drives that the maze allows, and ends as a plain searc
     for (cell, heading) in race[1..] {
       line = drawing[2 * (maze.grid.height - row_of(cell)) - 1]
       expect line[5 + 4 * column_of(cell)] == "^>v<"[Int(heading)]
+    }
+  })
+}
+
+test "a trial says that it ignores the margin just when it does, and says nothing else" (
+  recipe: Recipe,
+  seconds: ShortLimit?,
+  margin: Margin,
+  is_brief: Bool,
+) with scenarios {
+  maze = recipe.build()
+  if maze.goals.has(maze.start) { return }
+
+  options = "- --search {limit_of(seconds)}{if is_brief { " --brief" } else { "" }}"
+  with_tool(() => {
+    plain = run_command(options, input: file_of(maze))
+    outcome = run_command(
+      "{options} --margin {margin / 100}.{(margin % 100).zero_pad(2)}",
+      input: file_of(maze),
+    )
+
+    expect plain.stderr == ""
+    if seconds is none and margin > 0 {
+      expect outcome == CommandResult { ..plain, stderr: margin_ignored }
+    } else {
+      expect outcome.stderr == "" and outcome.exit_code == plain.exit_code
     }
   })
 }
