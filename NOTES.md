@@ -1,7 +1,7 @@
 # Notes
 
 ## Open questions
-- **Should `--margin` cut `--search all` short?** The margin's ticket makes no exception for `all`, but rule 9 says that `all` ends sure, and the ticket doesn't name that rule. So the rule is kept, and the margin has no effect with `all`. To stop by the margin alone, use `--search 3600`. If the margin should win, rule 9 would become "ends sure, or within the margin".
+None.
 
 ## Rules that must always hold
 These hold throughout a search too.
@@ -13,10 +13,11 @@ These hold throughout a search too.
 6. It never repairs more cells in a tick than it's allowed.
 7. All that it remembers fits in under a kilobyte, with two bits for each wall. The memory figure is the room that this really takes in the program built for x86-64, padding included.
 8. The robot or the report says "sure" only when no route in the maze is quicker.
-9. With `--search all`, every trial whose goal is reachable ends, and ends sure.
+9. With `--search all`, every trial whose goal is reachable ends, and ends sure. So `all` ignores `--margin`.
 10. A search never makes the timed run slower than without one, and never makes the robot give up on a goal that it can reach.
 11. When the margin ends a search, the timed run is slower than the maze's best by no more than the margin.
 12. A margin of 0 is the same as none.
+13. The line that says the margin is ignored never changes standard output or the exit code, even if standard error is closed or full.
 
 ## Other rules
 - A maze has at most 16 x 16 cells. Blank lines above it are refused, and a byte-order mark is accepted.
@@ -39,6 +40,7 @@ These hold throughout a search too.
 - It searches until it's sure, what it might gain is within the margin, or the clock reaches the limit. It then finishes the moves that it's committed to, goes back to the start if it's away, and races.
 - It sets out only for an unsensed wall on a route that could beat its quickest known one by more than `--margin`. A gain of exactly the margin isn't enough. It takes the quickest such route, and the wall on it that's the most rows and columns away, so as to see the others on the way.
 - The margin is weighed only when the robot chooses, so it never cuts a look short, and never starts a search. With `--search all` it counts as 0, by rule 9.
+- The line that says the margin is ignored comes before the report, once the maze and the options are accepted. It's written with or without `--brief`, and whether or not the goal is reachable. If standard error has no room for it, it's dropped and not waited for, unless the system won't let the program open that stream for itself. A search with a time gets no such line, even `--search 0`.
 - `--margin` is read as `--accel` is, by its value, so `0.500` is accepted and `0.505` isn't.
 - A look ends when that wall is sensed, or proves to be walled off, or a new wall turns up between two cells of that route. The robot then stops and chooses again from where it is.
 - Choosing, and finding that there's nothing to set out for, are done standing still and show as a pause. Following the route to find its unsensed walls costs a repair for each cell.

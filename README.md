@@ -13,7 +13,7 @@ Simulates a micromouse whose sensors, motors and planner share a 10 ms clock. Th
 | `--range MM` | How far the front, left and right sensors see, from 90 mm up. A cell is 180 mm | 270 |
 | `--think CELLS` | How many cells the planner may repair in a tick, from 1 up | 4 |
 | `--search SECONDS` | After the first trip, search for a quicker route until the robot is sure that there's none, or the trial's clock reaches this. A whole number from 0 to 3600, or `all` for no limit | 0 |
-| `--margin SECONDS` | The gain in the timed run that isn't worth searching for, from 0 to 60 with two decimal places at most. It has no effect with `--search all`, which always ends sure | 0 |
+| `--margin SECONDS` | The gain in the timed run that isn't worth searching for, from 0 to 60 with two decimal places at most. `--search all` always ends sure, so it ignores a margin above 0, and says so on standard error | 0 |
 | `--brief` | Print only the last two lines, or the line that says the goal is unreachable | |
 
 It prints a timeline of drives and pauses, the map that the robot made, and the timed run. `N3 E2` is three cells north and then two east. This is part of the second example:
@@ -85,4 +85,4 @@ The body still checks each tick for a crash, though none can happen. The tallies
 - A margin only cuts a search short. Until then the robot drives and pauses as it would with none, and a trial that the margin doesn't end is unchanged. A robot that finds nothing at all to gain says that it's sure, whatever the margin.
 - The two times in a `Not sure` line are those of a plain search, and the robot's clock is the timeline's.
 - The memory figure, here and in the report, is what the robot keeps from tick to tick, and is under a kilobyte, with two bits for each wall. test/memory.sh measures a robot as `stet build` lays it out, padding included. No test measures the call stack, whose size was read from the machine code.
-- Reading the maze file and the options, the record of laps and pauses, the report and the exit codes.
+- Reading the maze file and the options, the record of laps and pauses, the report, the line about an ignored margin and the exit codes.

@@ -1,7 +1,9 @@
 // mouse MAZE [--accel A] [--range MM] [--think CELLS] [--search SECONDS] [--margin SECONDS]
 //   [--brief]
 import cli
+import exec { Exec }
 import io
+import net { Net }
 import system
 import ./body { SensorRange }
 import ./maze as mazes
@@ -50,6 +52,15 @@ fn read_maze(file: cli.FileOrDash) -> mazes.Maze {
   mazes.parse(io.reader_or_stdin(file.path()).read_all(max_input_bytes).utf8_lossy())
 }
 
+// Writes a line to standard error if there's room. io.print_error would wait on a full pipe, and
+// hold up the report, so it's only for a stream that can't be opened to write without waiting.
+fn warn(line: Str) {
+  match Exec.standard_stream(:error) {
+    :ok(stream) => _ = Net.write_some(stream, "{line}\n")
+    :failed(_) => io.print_error(line)
+  }
+}
+
 fn main() -> u8 {
   options = cli.read<Options>("mouse") catch e { return cli.report(e) }
   maze = read_maze(options.maze) catch e {
@@ -70,6 +81,12 @@ fn main() -> u8 {
     allowance: options.think,
     search_limit: options.search,
     margin: u16(options.margin.units),
+  }
+
+  if settings.search_limit is :unlimited and settings.margin > 0 {
+    warn(
+      "mouse: --search all ignores --margin. To stop by the margin, give --search a time, such as 3600."
+    )
   }
 
   outcome = trial.run(maze, settings)
