@@ -38,6 +38,7 @@ These hold throughout a search too.
 - The robot is sure when its quickest known timed run would be no quicker even if every wall that it hasn't sensed were a gap. So it's sure in a tie.
 - The first trip out and back is never cut short. The robot searches only if the clock, counted from the trial's start, is short of `--search` when it gets home. An unreachable goal gets no search.
 - It searches until it's sure, what it might gain is within the margin, or the clock reaches the limit. It then finishes the moves that it's committed to, goes back to the start if it's away, and races.
+- On the way home, it heads for the fewest cells, taking unsensed walls as gaps, even if it knows a quicker way.
 - It sets out only for an unsensed wall on a route that could beat its quickest known one by more than `--margin`. A gain of exactly the margin isn't enough. It takes the quickest such route, and the wall on it that's the most rows and columns away, so as to see the others on the way.
 - The margin is weighed only when the robot chooses, so it never cuts a look short, and never starts a search. With `--search all` it counts as 0, by rule 9.
 - The line that says the margin is ignored comes before the report, once the maze and the options are accepted. It's written with or without `--brief`, and whether or not the goal is reachable. If standard error has no room for it, it's dropped and not waited for, unless the system won't let the program open that stream for itself. A search with a time gets no such line, even `--search 0`.

@@ -16,6 +16,12 @@ Simulates a micromouse whose sensors, motors and planner share a 10 ms clock. Th
 | `--margin SECONDS` | The gain in the timed run that isn't worth searching for, from 0 to 60 with two decimal places at most. `--search all` always ends sure, so it ignores a margin above 0, and says so on standard error | 0 |
 | `--brief` | Print only the last two lines, or the line that says the goal is unreachable | |
 
+Neither `--search` nor `--margin` says when the robot will be home:
+- `--search` is when the search stops. The first trip is never cut short, and the way home and the race come on top. In mazes/contest.txt, `--search 200` is home at 217.95 s, and `--search 30` at 67.21 s.
+- On the way home, the robot heads for the fewest cells, taking unsensed walls as gaps. It may try unseen shortcuts that prove to be dead ends, so it can take far longer than by a way that it knows.
+- A margin ends the search no later, but now and then gets the robot home later. In mazes/late.txt, `--search 3600` is home at 17.49 s, and with `--margin 1` at 18.18 s.
+- `--search 3600` is still a time limit, and may end a very slow search before the margin does.
+
 It prints a timeline of drives and pauses, the map that the robot made, and the timed run. `N3 E2` is three cells north and then two east. This is part of the second example:
 
        0.00 s  A1   thinks for 0.19 s, repairing 19 cells
@@ -82,7 +88,7 @@ The body still checks each tick for a crash, though none can happen. The tallies
 - The timed run takes as long as a plain search's best through the known passages, and a move takes as long as Newton's laws say, to a tick or two. The planner's time for each turn and straight is checked against the drive at every acceleration.
 - The map has every wall that a beam has reached while exploring or searching, and changing all the others changes nothing that the robot does. The test works out the beams from the wheels alone.
 - The robot sets out only for an unsensed wall on a route that could beat its quickest known one by more than any margin that applies, and commits to no more moves toward it once that route is blocked. It's home by 400 s in the contest maze.
-- A margin only cuts a search short. Until then the robot drives and pauses as it would with none, and a trial that the margin doesn't end is unchanged. A robot that finds nothing at all to gain says that it's sure, whatever the margin.
+- A margin ends a search no later than it would end without one. Until then the robot drives and pauses as it would with none, and a trial that the margin doesn't end is unchanged. A robot that finds nothing at all to gain says that it's sure, whatever the margin.
 - The two times in a `Not sure` line are those of a plain search, and the robot's clock is the timeline's.
 - The memory figure, here and in the report, is what the robot keeps from tick to tick, and is under a kilobyte, with two bits for each wall. test/memory.sh measures a robot as `stet build` lays it out, padding included. No test measures the call stack, whose size was read from the machine code.
 - Reading the maze file and the options, the record of laps and pauses, the report, the line about an ignored margin and the exit codes.

@@ -10,7 +10,10 @@ const small: Str = embed "../mazes/small.txt"
 const sealed: Str = embed "../mazes/sealed.txt"
 const detour: Str = embed "../mazes/detour.txt"
 const contest: Str = embed "../mazes/contest.txt"
+const late: Str = embed "../mazes/late.txt"
 const small_report: Str = embed "../test/small.out"
+const sealed_report: Str = embed "../test/sealed.out"
+const late_report: Str = embed "../test/late.out"
 
 const sure = "Sure: no route in this maze is quicker.\n"
 
@@ -35,6 +38,9 @@ test "the whole report" with scenarios {
   with_tool(() => {
     expect run_command("small --accel 20 --think 1") == CommandResult { stdout: small_report }
     expect run_command("- --accel 20 --think 1", input: small).stdout == small_report
+    expect run_command("-", input: sealed) == CommandResult { exit_code: 1, stdout: sealed_report }
+    expect run_command("- --search 3600 --margin 1", input: late)
+      == CommandResult { stdout: late_report }
   })
 }
 
@@ -195,6 +201,13 @@ test "in the contest maze, it's sure and home by 400 s" with scenarios {
   })
 }
 
+test "the first trip and the way home may both run past the search's limit" with scenarios {
+  with_tool(() => {
+    expect search_lines("--search 30", contest) == ["67.21 s A1 is back at the start"]
+    expect search_lines("--search 200", contest).last() == "217.95 s A1 is back at the start"
+  })
+}
+
 // After the first trip, an unseen route might gain 2.16 s. After one look, it might gain 1.00 s.
 test "it sets out only for a gain of more than the margin" with scenarios {
   with_tool(() => {
@@ -241,6 +254,31 @@ test "in the contest maze, a margin of a second saves the last four looks" with 
 
     expect run_command("- --search all --margin 0 --brief", input: contest) == CommandResult {
       stdout: "Timed run: 19.19 s for 48 cells and 23 turns, at up to 2.24 m/s.\n" + sure,
+    }
+  })
+}
+
+// From E4, W4 S3 would be quicker. But it counts only cells, and a way with more turns has as few.
+test "a margin that ends the search sooner can get the robot home later" with scenarios {
+  with_tool(() => {
+    expect search_lines("--search 3600 --margin 1", late)[4..] == [
+      "13.93 s E4 finds no gain worth looking for",
+      "13.93 s E4 thinks for 0.06 s, repairing 24 cells",
+      "13.99 s E4 drives S1 W1 S1 W2 S1 W1",
+      "18.18 s A1 is back at the start",
+    ]
+
+    expect search_lines(each("--search 3600", "--search all --margin 1"), late)[4..] == [
+      "14.02 s E4 drives W4 N1",
+      "15.88 s A5 thinks for 0.36 s, repairing 142 cells",
+      "16.24 s A5 is sure of its route",
+      "16.24 s A5 thinks for 0.06 s, repairing 24 cells",
+      "16.30 s A5 drives S4",
+      "17.49 s A1 is back at the start",
+    ]
+
+    expect run_command("- --search all --margin 0.00 --brief", input: late) == CommandResult {
+      stdout: "Timed run: 4.51 s for 11 cells and 5 turns, at up to 1.68 m/s.\n" + sure,
     }
   })
 }

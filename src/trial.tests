@@ -172,7 +172,7 @@ test "so it does in a full-size maze, whenever the time runs out" {
   })
 }
 
-fn expect_margin_only_cuts_short(maze: Maze, settings: Settings) {
+fn expect_margin_ends_search_no_later(maze: Maze, settings: Settings) {
   expect_sound_search(maze, settings)
   trial = run(maze, settings)
   full = run(maze, Settings { ..settings, margin: 0 })
@@ -188,7 +188,7 @@ fn expect_margin_only_cuts_short(maze: Maze, settings: Settings) {
   }
 }
 
-test "a margin only cuts a search short, and costs the run no more than itself" (
+test "a margin ends a search no later, and costs the run no more than itself" (
   recipe: Recipe,
   build: Build,
   seconds: ShortLimit?,
@@ -196,7 +196,7 @@ test "a margin only cuts a search short, and costs the run no more than itself" 
 ) {
   maze = recipe.build()
   if maze.goals.has(maze.start) { return }
-  expect_margin_only_cuts_short(maze, build.settings(limit_of(seconds), margin))
+  expect_margin_ends_search_no_later(maze, build.settings(limit_of(seconds), margin))
 }
 
 test "so it does in a full-size maze, whichever of the margin and the limit comes first" {
@@ -208,7 +208,7 @@ test "so it does in a full-size maze, whichever of the margin and the limit come
     has_two_goals: false,
   }
 
-  expect_margin_only_cuts_short(recipe.build(), Settings {
+  expect_margin_ends_search_no_later(recipe.build(), Settings {
     acceleration: 400,
     range: 270,
     allowance: 4,
