@@ -11,9 +11,15 @@ const sealed: Str = embed "../mazes/sealed.txt"
 const detour: Str = embed "../mazes/detour.txt"
 const contest: Str = embed "../mazes/contest.txt"
 const late: Str = embed "../mazes/late.txt"
+const two_goals: Str = embed "../mazes/two_goals.txt"
+const stairs: Str = embed "../mazes/stairs.txt"
 const small_report: Str = embed "../test/small.out"
 const sealed_report: Str = embed "../test/sealed.out"
 const late_report: Str = embed "../test/late.out"
+const two_goals_report: Str = embed "../test/two_goals.out"
+const stairs_report: Str = embed "../test/stairs.out"
+const out_of_time_report: Str = embed "../test/out_of_time.out"
+const just_in_time_report: Str = embed "../test/just_in_time.out"
 
 const sure = "Sure: no route in this maze is quicker.\n"
 
@@ -41,6 +47,20 @@ test "the whole report" with scenarios {
     expect run_command("-", input: sealed) == CommandResult { exit_code: 1, stdout: sealed_report }
     expect run_command("- --search 3600 --margin 1", input: late)
       == CommandResult { stdout: late_report }
+  })
+}
+
+test "the robot stops in one of two goals, and the report marks both" with scenarios {
+  with_tool(() => {
+    expect run_command("- --accel 0.5 --range 90 --think 1000000", input: two_goals)
+      == CommandResult { stdout: two_goals_report }
+  })
+}
+
+test "a drive of more than 16 legs goes on in the next line" with scenarios {
+  with_tool(() => {
+    expect run_command("- --think 1000000", input: stairs)
+      == CommandResult { stdout: stairs_report }
   })
 }
 
@@ -137,6 +157,8 @@ test "it goes from one look to the next, and then home" with scenarios {
 
 test "out of time, it finishes its move or breaks off its thought, and goes home" with scenarios {
   with_tool(() => {
+    expect run_command("- --search 12", input: detour)
+      == CommandResult { stdout: out_of_time_report }
     expect search_lines("--search 12", detour)[2..] == [
       "11.64 s F1 drives N2",
       "12.58 s F3 runs out of search time",
@@ -306,8 +328,10 @@ test "a margin starts no search, and leaves alone one that's sure or out of time
 
 test "a choice that's finished just as the time runs out still counts" with scenarios {
   with_tool(() => {
-    expect search_lines("--accel 6 --think 2 --search 10 --margin 60", detour).last()
-      == "10.00 s F1 finds no gain worth looking for"
+    options = "--accel 6 --think 2 --search 10 --margin 60"
+    expect search_lines(options, detour).last() == "10.00 s F1 finds no gain worth looking for"
+    expect run_command("- {options}", input: detour)
+      == CommandResult { stdout: just_in_time_report }
   })
 }
 
@@ -332,6 +356,8 @@ test "a margin of 0, or a refused maze or option, gets no word of the margin" wi
     expect run_command("x --search all --margin 1") == refusal("\"x\": no such file or folder")
     expect run_command("- --search all --margin 1", input: small.replace("G", " "))
       == refusal("no cell is marked G, for the goal")
+    expect run_command("- --search all --margin 1", input: small.replace("| S", "  S"))
+      == refusal("line 8, column 1: the outer wall has a gap")
     expect run_command("small --search all --margin 1 --think 0")
       == refusal("--think must be at least 1 (see --help)")
   })
@@ -492,5 +518,17 @@ test "a byte-order mark is accepted, and a blank line above the maze isn't" with
     expect run_command("- --accel 20 --think 1", input: "\u{feff}" + small).stdout == small_report
     expect run_command("-", input: "\n" + small)
       == refusal("line 1, column 1: expected a top wall such as o---o---o, of 1 to 16 cells")
+  })
+}
+
+test "a saved file may have + posts, CRLF, a byte-order mark and trailing space" with scenarios {
+  with_tool(() => {
+    write_file(
+      "saved/maze.txt",
+      "\u{feff}" + small.replace("o", "+").replace("\n", " \r\n") + "\r\n",
+    )
+    expect run_command("saved/maze.txt --brief") == CommandResult {
+      stdout: "Timed run: 1.83 s for 7 cells and 1 turn, at up to 1.68 m/s.\n" + sure,
+    }
   })
 }
