@@ -1,5 +1,76 @@
-// Why the robot never gets stuck, or goes round in circles.
+// The terms that the robot's claims use, and then why it never gets stuck or goes round in circles.
 part of robot
+
+pub spec fn Robot.knows_the_quickest(self, margin: Int) -> Bool {
+  shows_the_quickest(@map, @start, @goals, @pilot.drive.acceleration, margin)
+}
+
+pub spec fn Robot.is_exploring(self) -> Bool {
+  @task is :seeking(_) | :returning(_) | :looking(_, _)
+}
+
+// The stages come in order, and each ends at rest in the right place.
+pub spec fn Robot.may_move_on_to(self, next: Stage) -> Bool {
+  @pilot.is_at_rest() and match (@stage(), next) {
+    (:seeking, :returning) | (:racing, :finished) => @goals.has(@pilot.stop)
+    (:returning, :racing) => @pilot.stop == @start and not @has_to_search()
+    (:returning, :timing) => @pilot.stop == @start and @has_to_search()
+    (:timing, :choosing) | (:looking, :timing) => @has_to_search()
+    (:choosing, :looking) => @has_to_search()
+      and not @knows_the_quickest(margin: 0)
+      and (@search_limit is :unlimited or not @knows_the_quickest(@margin))
+    (:timing | :choosing | :looking, :returning) => @pilot.stop != @start
+    (:timing | :choosing | :looking, :racing) => @pilot.stop == @start
+    (:seeking, :gave_up) => true
+    else => false
+  }
+}
+
+// Whether it's standing before a wall or gap that it has yet to be told of.
+pub spec fn Robot.needs_a_sighting(self) -> Bool {
+  @is_exploring() and @pilot.is_at_rest() and not @map.knows(@pilot.stop, @pilot.heading)
+}
+
+// The planner's number for each cell. There's no plan once the trial is over.
+pub spec fn Robot.plan(self) -> CellTable {
+  match @task {
+    :seeking(flood) | :returning(flood) | :looking(flood, _) => flood.distances
+    :timing(route) | :racing(route, _) => route.ticks
+    :choosing(choice) => choice.route.ticks
+    :finished | :gave_up => @blank_plan()
+  }
+}
+
+// The plan as it was when this stage began.
+pub spec fn Robot.blank_plan(self) -> CellTable { blank_table(@targets()) }
+
+pub spec fn Robot.targets(self) -> CellSet {
+  match @task {
+    :returning(_) => CellSet.of(@start)
+    :looking(_, look) => CellSet.of(look.cell)
+    else => @goals
+  }
+}
+
+// How many cells of the plan have changed, apart from clearing it for a new stage.
+pub spec fn Robot.cells_changed_since(self, before: Robot) -> Int {
+  changed_cells(if @stage() == before.stage() { before.plan() } else { @blank_plan() }, @plan())
+}
+
+// Where the race's present straight ends. Between straights, that's the pilot's stop.
+spec fn Robot.leg_end(self) -> Cell {
+  if @task is :racing(_, leg) { leg.end(@pilot.stop) } else { @pilot.stop }
+}
+
+// In a race, it has the same straight as before. Or else it has come to the end of that one, and
+// the next begins a quickest route from there.
+pub spec fn Robot.keeps_to_best_route(self, before: Robot) -> Bool {
+  if @task is :racing(route, leg) and @leg_end() != before.leg_end() {
+    before.pilot.stop == before.leg_end()
+      and route.is_settled()
+      and route.is_best_end(@map, before.leg_end(), @leg_end(), leg.heading)
+  }
+}
 
 // Every tick makes this less, and a sighting never makes it more. Each part may start again when
 // an earlier one falls, as the planner's work does when a wall is found.
