@@ -1,8 +1,9 @@
 // The controller. A Robot is all of its memory, and Sightings are all that it learns of the maze.
 //
-// On each tick of the clock, the rig calls `see` for each sighting and then `tick`. The spec
-// functions that the claims use are in proofs/robot.stet, and none of them is part of the program.
-part proofs/robot
+// On each tick of the clock, the rig calls `see` for each sighting and then `tick`. stages.stet
+// says when one stage gives way to the next, and proofs/robot.stet has the terms that the claims
+// use.
+part stages, proofs/robot
 
 import ./cell_set { CellSet }
 import ./cell_table { CellTable, blank_table, changed_cells, changes_add_up }
@@ -248,72 +249,6 @@ pub fn Robot.tick(edit self) -> Step {
   is_paused = @pilot.is_at_rest() and (not is_ready or @task is :timing(_) | :choosing(_))
   Step { wheels: @pilot.tick(), repairs, is_paused }
 }
-
-// Moves on if the present task is over.
-fn Robot.start_next_task(edit self) {
-  proved require @pilot.is_at_rest()
-  claim never panics
-  claim @map == old @map and @pilot == old @pilot and @clock == old @clock
-  claim if @stage() is :racing { @leg_end() == (old self).leg_end() }
-  claim if (old self).has_further_to_go() or (old self).is_over() {
-    self == old self
-  } else {
-    (@stages_left(), @search_stages_left())
-        < ((old self).stages_left(), (old self).search_stages_left())
-      and @stage() != (old self).stage()
-      and @plan() == @blank_plan()
-      and (old self).may_move_on_to(@stage())
-  }
-
-  proof a_target_leads_to_itself(@map, @pilot.stop, @goals)
-  proof if @task is :choosing(choice) and choice.is_settled() {
-    a_settled_choice_is_right(choice, @map, @goals)
-  }
-
-  proof if @task is :looking(flood, look) and flood.is_settled() {
-    a_hoped_way_is_wet(flood, @map, look.cell, @start)
-  }
-
-  match @task {
-    :seeking(_) if @goals.has(@pilot.stop) => @task = :returning(Flood.new(CellSet.of(@start)))
-    :seeking(flood) if flood.has_missed(@start) => {
-      proof dry_is_cut_off(flood, @map, @goals, @start)
-      @task = :gave_up
-    }
-    :returning(_) if @pilot.stop == @start => @task = if @has_to_search() {
-      :timing(@new_route())
-    } else {
-      @task_after_search()
-    }
-    :choosing(choice) if choice.is_settled() and choice.look() is none => {
-      @task = @task_after_search()
-      @confidence = if choice.gain() > 0 { :within_margin } else { :sure }
-    }
-    :timing(_) | :choosing(_) | :looking(_, _) if @is_out_of_time() => @task = @task_after_search()
-    :timing(route) if route.is_settled() => {
-      proof a_known_way_has_a_time(route, @map, @goals, @start)
-      proof times_are_exact(route, @map, @goals, @start)
-      (known, margin) = (route.ticks[@start], @margin_in_force())
-      choice = Choice.new(@start, @goals, route.acceleration, known, margin, @pilot.stop)
-      @task = :choosing(choice)
-    }
-    :choosing(choice) if choice.is_settled() and choice.look() is some(look) =>
-      @task = :looking(Flood.new(CellSet.of(look.cell)), look)
-    // The wall may prove to be walled off, and then the next choice is another.
-    :looking(flood, look) if look.is_over(@map) or flood.has_missed(@start) =>
-      @task = :timing(@new_route())
-    :racing(_, _) if @goals.has(@pilot.stop) => @task = :finished
-    else => {}
-  }
-}
-
-fn Robot.task_after_search(self) -> Task {
-  if @pilot.stop != @start { return :returning(Flood.new(CellSet.of(@start))) }
-  proof ahead_is_along(@start, @start, @pilot.heading)
-  :racing(@new_route(), Leg { heading: @pilot.heading, cells: 0 })
-}
-
-fn Robot.new_route(self) -> Route { Route.new(@goals, @pilot.drive.acceleration) }
 
 // Spends the allowance, and returns how many repairs it made.
 fn Robot.think(edit self) -> Int {
