@@ -13,7 +13,7 @@ import ./route {
   Leg, Route, a_best_leg_is_found, a_goal_takes_no_time, a_leg_adds_its_time, can_finish,
   shows_the_quickest, tables_tell_if_sure,
 }
-import ./search_limit { Margin }
+import ./settings { Margin }
 import ./units { Acceleration }
 import ./wall_map { WallMap, a_step_keeps_the_way, a_target_leads_to_itself }
 import ./wiring { Sighting }

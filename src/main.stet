@@ -8,9 +8,8 @@ import system
 import ./body { SensorRange }
 import ./maze as mazes
 import ./report
-import ./rig { Settings }
-import ./robot { Allowance }
 import ./search_limit { SearchLimit }
+import ./settings { Allowance, Settings, max_margin_seconds }
 import ./trial
 
 const exit_unreachable: u8 = 1
@@ -24,8 +23,8 @@ const max_input_bytes = 1 << 20
 type Hundredths = Decimal(2)
 type MetricAcceleration = Hundredths where 0.5 <= it <= 50
 
-// The same range as search_limit.Margin, in seconds. A tick is a hundredth.
-type MarginSeconds = Hundredths where 0 <= it <= 60
+// A tick is a hundredth of a second, so this one's units are a Margin.
+type MarginSeconds = Hundredths where 0 <= it <= max_margin_seconds
 
 // Sends a robot to explore a maze, and then to race the best route that it knows.
 data Options {
@@ -83,7 +82,7 @@ fn main() -> u8 {
     margin: u16(options.margin.units),
   }
 
-  if settings.search_limit is :unlimited and settings.margin > 0 {
+  if settings.ignores_margin() {
     warn(
       "mouse: --search all ignores --margin. To stop by the margin, give --search a time, such as 3600."
     )

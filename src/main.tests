@@ -4,7 +4,7 @@ import ./grid { Cell, Heading, column_of, row_of }
 import ./picture { cell_name }
 import ./robot { memory_bytes }
 import ./samples { Build, Recipe, ShortLimit, SmallMargin, file_of, limit_of, plain_distances }
-import ./search_limit { Margin }
+import ./settings { Margin }
 
 const small: Str = embed "../mazes/small.txt"
 const sealed: Str = embed "../mazes/sealed.txt"

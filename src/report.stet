@@ -2,9 +2,9 @@
 import ./grid { Cell, Grid, Heading }
 import ./maze { Maze }
 import ./picture { cell_name, draw }
-import ./rig { Settings }
 import ./robot { memory_bytes }
 import ./route { Leg }
+import ./settings { Settings }
 import ./trial { Lap, Trial }
 import ./units { millimeter, ticks_per_second }
 import ./verdict

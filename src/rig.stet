@@ -1,24 +1,16 @@
 // The body and the controller, wired together in a maze and run on one clock.
 part proofs/rig
 
-import ./body { Body, Crash, SensorRange }
+import ./body { Body, Crash }
 import ./grid { Cell, Heading, Slot, Walk, a_step_goes_along }
 import ./maze { Maze }
 import ./pilot { Pilot, turn_length }
-import ./robot { Allowance, Robot, Step }
+import ./robot { Robot, Step }
 import ./route { can_finish, more_gaps_are_no_slower }
-import ./search_limit { Margin, SearchLimit }
-import ./units { Acceleration, quarter_turn }
+import ./settings { Settings }
+import ./units { quarter_turn }
 import ./wall_map { WallMap }
 import ./wiring { Sighting, Wheels }
-
-pub data Settings {
-  acceleration: Acceleration,
-  range: SensorRange,
-  allowance: Allowance,
-  search_limit: SearchLimit = :seconds(0),
-  margin: Margin = 0,
-}
 
 pub type Rig {
   pub readonly maze: Maze,
@@ -51,17 +43,15 @@ pub spec fn Rig.settings(self) -> Settings {
 }
 
 pub fn Rig.new(maze: Maze, settings: Settings) -> Rig {
-  claim result.maze == maze and result.settings() == settings
+  claim result.maze == maze
+  claim result.settings() == Settings { ..settings, margin: settings.margin_in_force() }
   claim result.body.cell == maze.start and result.robot.stage() is :seeking
   claim every slot: Slot { result.robot.map.at(slot) is :unknown }
 
   Rig {
     maze,
     body: Body.new(maze.start, settings.acceleration, settings.range),
-    robot: Robot.new(
-      maze.grid, maze.start, maze.goals, settings.acceleration, settings.allowance,
-      settings.search_limit, settings.margin,
-    ),
+    robot: Robot.new(maze.grid, maze.start, maze.goals, settings),
   }
 }
 

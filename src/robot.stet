@@ -15,8 +15,9 @@ import ./route {
   Leg, Route, a_best_leg_is_found, a_known_way_has_a_time, learning_keeps_it_sure,
   shows_the_quickest, times_are_exact,
 }
-import ./search_limit { Margin, SearchLimit }
-import ./units { Acceleration, ticks_per_second }
+import ./search_limit { SearchLimit }
+import ./settings { Allowance, Margin, Settings }
+import ./units { ticks_per_second }
 import ./wall_map {
   Wall, WallMap, a_step_keeps_the_way, a_target_leads_to_itself, learning_keeps_the_way,
   news_leaves_less_unknown,
@@ -26,9 +27,6 @@ import ./wiring { Sighting, Wheels }
 // The room that a Robot takes in the program built for x86-64, which is the same for every maze.
 // test/memory.sh measures it. bytes.memory_size is only an estimate, and falls short.
 pub const memory_bytes = 888
-
-// How many cells the planner may repair in a tick.
-pub type Allowance = Int where it >= 1
 
 // A search goes round three stages: timing the quickest known route, choosing a wall on one that
 // might beat it, and looking at that wall. The way home from a search is `returning` again.
@@ -59,7 +57,7 @@ pub type Robot {
   pub readonly goals: CellSet,
   pub readonly allowance: Allowance,
   pub readonly search_limit: SearchLimit,
-  pub readonly margin: Margin,
+  pub readonly margin: Margin,  // The one in force, which may not be the one that was asked for.
   pub readonly clock: u32 = 0,  // In ticks. It runs only while there's a limit still to reach.
   pub readonly confidence: Confidence = :unsure,
   task: Task,
@@ -73,7 +71,7 @@ pub type Robot {
   claim if @task is :choosing(choice) {
     choice.is_sound(@map, @goals)
       and choice.start == @start
-      and choice.margin == @margin_in_force()
+      and choice.margin == @margin
       and choice.route.acceleration == @pilot.drive.acceleration
   }
 
@@ -92,6 +90,9 @@ pub type Robot {
 
   // It only gives up if the walls on its map leave no way to a goal.
   claim if @task is :gave_up { @map.cuts_off(@start, @goals) }
+
+  // A search with no limit has no margin.
+  claim if @search_limit is :unlimited { @margin == 0 }
 
   // It's only sure, or within the margin, if its map says so. It settles for the second only if
   // it has both a margin and a time limit.
@@ -118,24 +119,16 @@ pub type Robot {
 // What the robot did in a tick. It's paused if it stood still because its plan wasn't ready.
 pub data Step { wheels: Wheels, repairs: Int, is_paused: Bool }
 
-pub fn Robot.new(
-  grid: Grid,
-  start: Cell,
-  goals: CellSet,
-  acceleration: Acceleration,
-  allowance: Allowance,
-  search_limit: SearchLimit,
-  margin: Margin,
-) -> Robot {
+pub fn Robot.new(grid: Grid, start: Cell, goals: CellSet, settings: Settings) -> Robot {
   proof a_target_leads_to_itself(WallMap.new(grid), start, CellSet.of(start))
   Robot {
     map: WallMap.new(grid),
-    pilot: Pilot.new(start, acceleration),
+    pilot: Pilot.new(start, settings.acceleration),
     start,
     goals,
-    allowance,
-    search_limit,
-    margin,
+    allowance: settings.allowance,
+    search_limit: settings.search_limit,
+    margin: settings.margin_in_force(),
     task: :seeking(Flood.new(goals)),
   }
 }
@@ -160,11 +153,6 @@ pub fn Robot.is_out_of_time(self) -> Bool {
 }
 
 pub fn Robot.has_to_search(self) -> Bool { @confidence is :unsure and not @is_out_of_time() }
-
-// A search with no limit always ends sure, so it looks for any gain at all (rule 9 in NOTES.md).
-fn Robot.margin_in_force(self) -> Margin {
-  if @search_limit is :unlimited { 0 } else { @margin }
-}
 
 pub fn Robot.see(edit self, sighting: Sighting) {
   // The map learns what was sighted and nothing else.

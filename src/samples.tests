@@ -4,8 +4,8 @@ import ./cell_set { CellSet }
 import ./drive { ticks_to_roll }
 import ./grid { Cell, Grid, Heading, cell_at, max_cells, max_slots }
 import ./maze { Maze }
-import ./rig { Settings }
-import ./search_limit { Margin, SearchLimit, Seconds }
+import ./search_limit { SearchLimit, Seconds }
+import ./settings { Margin, Settings }
 import ./units { Acceleration, cell_length, quarter_turn }
 import ./wall_map { WallMap }
 

@@ -2,9 +2,6 @@
 pub type Seconds = u16 where it <= 3600
 pub type SearchLimit = seconds(Seconds) | unlimited
 
-// The gain in the timed run that isn't worth looking for, in ticks.
-pub type Margin = u16 where it <= 6000
-
 pub SearchLimit is Shown {
   fn text(self) -> Text {
     match self {

@@ -75,8 +75,8 @@ fn Robot.move_on_in_search(edit self) {
     :timing(route) if route.is_settled() => {
       proof a_known_way_has_a_time(route, @map, @goals, @start)
       proof times_are_exact(route, @map, @goals, @start)
-      (known, margin) = (route.ticks[@start], @margin_in_force())
-      choice = Choice.new(@start, @goals, route.acceleration, known, margin, @pilot.stop)
+      known = route.ticks[@start]
+      choice = Choice.new(@start, @goals, route.acceleration, known, @margin, @pilot.stop)
       @task = :choosing(choice)
     }
     :choosing(choice) if choice.is_settled() and choice.look() is some(look) =>

@@ -2,8 +2,9 @@
 import ./body { Body }
 import ./grid { Cell }
 import ./maze { Maze }
-import ./rig { Rig, Settings, ends_rightly, is_true_map }
+import ./rig { Rig, ends_rightly, is_true_map }
 import ./robot { Robot, Stage, Step }
+import ./settings { Settings }
 import ./verdict { has_the_best_route, sure_is_right }
 
 // A stop for thought. `step` is the place in its lap's path.
@@ -31,12 +32,12 @@ pub fn run(maze: Maze, settings: Settings) -> Trial {
   claim terminates
   claim never panics except [Lap.record]
 
-  // It's run with the robot that was asked for.
+  // It's run with the robot that was asked for, but a search with no limit has no margin.
   claim result.body.acceleration == settings.acceleration
     and result.body.range == settings.range
     and result.robot.allowance == settings.allowance
     and result.robot.search_limit == settings.search_limit
-    and result.robot.margin == settings.margin
+    and result.robot.margin == if settings.search_limit is :unlimited { 0 } else { settings.margin }
 
   // The robot's map is never wrong.
   claim is_true_map(result.robot.map, maze)

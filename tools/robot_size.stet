@@ -4,6 +4,7 @@ import tasks
 import /src/cell_set { CellSet }
 import /src/grid { Grid }
 import /src/robot { Robot }
+import /src/settings { Settings }
 
 // Enough that the allocator's own few bytes are lost in the division.
 const copies = 10_000
@@ -13,7 +14,8 @@ fn memory_left() -> Int {
 }
 
 fn main() {
-  robot = Robot.new(Grid { width: 16, height: 16 }, 0, CellSet.new(), 400, 4, :unlimited, 0)
+  settings = Settings { acceleration: 400, range: 270, allowance: 4, search_limit: :unlimited }
+  robot = Robot.new(Grid { width: 16, height: 16 }, 0, CellSet.new(), settings)
 
   // The limit is only there to have the runtime count what's allocated.
   tasks.isolated(limits: tasks.Limits { memory: 1 << 30 }, () => {

@@ -16,9 +16,8 @@ pub spec fn Robot.may_move_on_to(self, next: Stage) -> Bool {
     (:returning, :racing) => @pilot.stop == @start and not @has_to_search()
     (:returning, :timing) => @pilot.stop == @start and @has_to_search()
     (:timing, :choosing) | (:looking, :timing) => @has_to_search()
-    (:choosing, :looking) => @has_to_search()
-      and not @knows_the_quickest(margin: 0)
-      and (@search_limit is :unlimited or not @knows_the_quickest(@margin))
+    (:choosing, :looking) =>
+      @has_to_search() and not @knows_the_quickest(margin: 0) and not @knows_the_quickest(@margin)
     (:timing | :choosing | :looking, :returning) => @pilot.stop != @start
     (:timing | :choosing | :looking, :racing) => @pilot.stop == @start
     (:seeking, :gave_up) => true
