@@ -6,15 +6,18 @@ import io
 import net { Net }
 import system
 import ./body { SensorRange }
-import ./maze as mazes
+import ./maze as mazes { Maze }
 import ./report
 import ./search_limit { SearchLimit }
 import ./settings { Allowance, Settings, max_margin_seconds }
-import ./trial
+import ./trial { Trial }
 
 const exit_unreachable: u8 = 1
 const exit_bad_input: u8 = 2
 const exit_output_lost: u8 = 3
+
+const ignored_margin_warning =
+  "mouse: --search all ignores --margin. To stop by the margin, give --search a time, such as 3600."
 
 // The largest maze takes about 2 KB, so this leaves ample room for space at the ends of lines.
 const max_input_bytes = 1 << 20
@@ -23,7 +26,7 @@ const max_input_bytes = 1 << 20
 type Hundredths = Decimal(2)
 type MetricAcceleration = Hundredths where 0.5 <= it <= 50
 
-// A tick is a hundredth of a second, so this one's units are a Margin.
+// A tick is a hundredth of a second, so its `units` are a settings.Margin.
 type MarginSeconds = Hundredths where 0 <= it <= max_margin_seconds
 
 // Sends a robot to explore a maze, and then to race the best route that it knows.
@@ -47,8 +50,49 @@ Options is cli.Cli {
   margin as "--margin SECONDS"
 }
 
-fn read_maze(file: cli.FileOrDash) -> mazes.Maze {
-  mazes.parse(io.reader_or_stdin(file.path()).read_all(max_input_bytes).utf8_lossy())
+fn Options.settings(self) -> Settings {
+  Settings {
+    acceleration: u16(@accel.units),
+    range: @range,
+    allowance: @think,
+    search_limit: @search,
+    margin: u16(@margin.units),
+  }
+}
+
+fn main() -> u8 {
+  options = cli.read<Options>("mouse") catch e { return cli.report(e) }
+  maze = read_maze(options.maze) catch e { return io.report(exit_bad_input, "mouse: {e}") }
+  settings = options.settings()
+  if settings.ignores_margin() { warn(ignored_margin_warning) }
+
+  outcome = trial.run(maze, settings)
+  print_report(maze, settings, outcome, options.brief) catch e {
+    return io.report(exit_output_lost, "mouse: the output is incomplete: {e}")
+  }
+
+  if outcome.robot.stage() is :gave_up { exit_unreachable } else { 0 }
+}
+
+type BadInput = unreadable(io.Error) | malformed(mazes.BadMaze)
+
+BadInput is Shown {
+  fn text(self) -> LogLine {
+    match self {
+      :unreadable(io.Error { reason: :too_large, .. }) =>
+        "the input is over a megabyte, which is too large for a maze"
+      :unreadable(problem) => "{problem}"
+      :malformed(problem) => "{system.unquoted_line(problem.text())}"
+    }
+  }
+}
+
+fn read_maze(file: cli.FileOrDash) -> Maze {
+  input = io.reader_or_stdin(file.path()).read_all(max_input_bytes) catch e {
+    fail BadInput.unreadable(e)
+  }
+
+  mazes.parse(input.utf8_lossy()) catch e { fail BadInput.malformed(e) }
 }
 
 // Writes a line to standard error if there's room. io.print_error would wait on a full pipe, and
@@ -60,44 +104,12 @@ fn warn(line: Str) {
   }
 }
 
-fn main() -> u8 {
-  options = cli.read<Options>("mouse") catch e { return cli.report(e) }
-  maze = read_maze(options.maze) catch e {
-    return match e {
-      io.Error { reason: :too_large, .. } => io.report(
-        exit_bad_input,
-        "mouse: the input is over a megabyte, which is too large for a maze",
-      )
-      io.Error(problem) => io.report(exit_bad_input, "mouse: {problem}")
-      mazes.BadMaze(problem) =>
-        io.report(exit_bad_input, "mouse: {system.unquoted_line(problem.text())}")
-    }
-  }
-
-  settings = Settings {
-    acceleration: u16(options.accel.units),
-    range: options.range,
-    allowance: options.think,
-    search_limit: options.search,
-    margin: u16(options.margin.units),
-  }
-
-  if settings.ignores_margin() {
-    warn(
-      "mouse: --search all ignores --margin. To stop by the margin, give --search a time, such as 3600."
-    )
-  }
-
-  outcome = trial.run(maze, settings)
-  text = if options.brief {
+fn print_report(maze: Maze, settings: Settings, outcome: Trial, is_brief: Bool) {
+  text = if is_brief {
     report.conclusion(maze, settings, outcome)
   } else {
     report.write(maze, settings, outcome)
   }
 
-  io.write_stdout(text) catch e {
-    return io.report(exit_output_lost, "mouse: the output is incomplete: {e}")
-  }
-
-  if outcome.robot.stage() is :gave_up { exit_unreachable } else { 0 }
+  io.write_stdout(text)
 }
