@@ -10,33 +10,35 @@ import ./cell_set { CellSet }
 import ./cell_table { changed_cells, unreached }
 import ./grid { Cell, Heading, a_step_goes_along, ahead_is_along, column_of, row_of }
 import ./route {
-  Leg, Route, a_best_leg_is_found, a_goal_takes_no_time, a_leg_adds_its_time, can_finish,
-  shows_the_quickest, tables_tell_if_sure,
+  Leg, RoutePlanner, a_best_leg_is_found, a_goal_takes_no_time, a_leg_adds_its_time, can_finish,
+  shows_the_quickest, tables_tell_the_gain,
 }
 import ./settings { Margin }
 import ./units { Acceleration }
 import ./wall_map { WallMap, a_step_keeps_the_way, a_target_leads_to_itself }
 import ./wiring { Sighting }
 
-// A wall to go and see, and the cells of the route that it's on.
-pub data Look { cell: Cell, side: Heading, route: CellSet, is_blocked: Bool = false }
+// A trip to see one wall, which is on a route that might be quicker.
+pub data Look { cell: Cell, side: Heading, route_cells: CellSet, is_blocked: Bool = false }
 
 // Call this before the sighting goes on the map. A quickest route seldom runs beside itself, so a
 // new wall between two of its cells nearly always blocks it. If not, it's just chosen again.
 pub fn Look.note(edit self, map: WallMap, sighting: Sighting) {
   edge = map.grid.edge(sighting.cell, sighting.side) else return
   is_new_wall = sighting.is_wall and map.at(edge.slot) is :unknown
-  if is_new_wall and @route.has(sighting.cell) and @route.has(edge.to) { @is_blocked = true }
+  if is_new_wall and @route_cells.has(sighting.cell) and @route_cells.has(edge.to) {
+    @is_blocked = true
+  }
 }
 
 pub fn Look.is_over(self, map: WallMap) -> Bool { @is_blocked or map.knows(@cell, @side) }
 
 pub type Choice {
-  pub readonly route: Route,  // This is planned on the hopeful map.
+  pub readonly planner: RoutePlanner,  // It plans on the hopeful map.
   pub readonly start: Cell,
   pub readonly margin: Margin,
   time_to_beat: u16,
-  robot: Cell,
+  robot_cell: Cell,
   at: Cell,         // How far the route has been followed.
   leg: Leg,         // What's left of the straight that `at` is on.
   passed: CellSet,  // The route's cells, as far as `at`.
@@ -45,9 +47,9 @@ pub type Choice {
 
 // The time to beat is that of the quickest known route, and the work so far is right.
 pub spec fn Choice.is_sound(self, map: WallMap, goals: CellSet) -> Bool {
-  @route.is_sound(map.hopeful(), goals)
-    and can_finish(map, @start, goals, @route.acceleration, @time_to_beat)
-    and not can_finish(map, @start, goals, @route.acceleration, @time_to_beat - 1)
+  @planner.is_sound(map.hopeful(), goals)
+    and can_finish(map, @start, goals, @planner.acceleration, @time_to_beat)
+    and not can_finish(map, @start, goals, @planner.acceleration, @time_to_beat - 1)
     and (@is_at_start() or @is_on_route(map, goals))
 }
 
@@ -58,7 +60,7 @@ pub fn Choice.new(
   acceleration: Acceleration,
   time_to_beat: u16,
   margin: Margin,
-  robot: Cell,
+  robot_cell: Cell,
 ) -> Choice {
   claim every map: WallMap {
     if can_finish(map, start, goals, acceleration, time_to_beat)
@@ -68,11 +70,11 @@ pub fn Choice.new(
   }
 
   Choice {
-    route: Route.new(goals, acceleration),
+    planner: RoutePlanner.new(goals, acceleration),
     start,
     margin,
     time_to_beat,
-    robot,
+    robot_cell,
     at: start,
     leg: Leg { heading: :north, cells: 0 },
     passed: CellSet.of(start),
@@ -80,25 +82,25 @@ pub fn Choice.new(
 }
 
 // How many ticks the hoped-for route would save, once it has been planned.
-pub fn Choice.gain(self) -> Int { Int(@time_to_beat) - @route.ticks[@start] }
+pub fn Choice.gain(self) -> Int { Int(@time_to_beat) - @planner.ticks[@start] }
 
 pub fn Choice.is_settled(self) -> Bool {
-  is_followed = @leg.cells == 0 and @route.ticks[@at] == 0
-  @route.is_settled() and (@gain() <= @margin or is_followed)
+  is_followed = @leg.cells == 0 and @planner.ticks[@at] == 0
+  @planner.is_settled() and (@gain() <= @margin or is_followed)
 }
 
 // Once it has settled, none means that there's no more to gain than the margin.
 pub fn Choice.look(self) -> Look? {
   (cell, side) = try @farthest
-  Look { cell, side, route: @passed }
+  Look { cell, side, route_cells: @passed }
 }
 
 // Does one cell's work. Returns false if there was nothing to do. The map has to stay the same from
 // one call to the next.
 pub fn Choice.repair_one(edit self, map: WallMap) -> Bool {
-  claim changed_cells(old @route.ticks, @route.ticks) <= Int(result)
+  claim changed_cells(old @planner.ticks, @planner.ticks) <= Int(result)
   claim @start == old @start and @margin == old @margin
-  claim @route.acceleration == old @route.acceleration
+  claim @planner.acceleration == old @planner.acceleration
 
   // It settles in the end, and then stays as it is.
   claim result == not (old self).is_settled()
@@ -110,14 +112,14 @@ pub fn Choice.repair_one(edit self, map: WallMap) -> Bool {
   }
 
   if @is_settled() { return false }
-  if not @route.repair_one(map.hopeful()) { @follow(map) }
+  if not @planner.repair_one(map.hopeful()) { @follow(map) }
   true
 }
 
 // Goes one cell further along the route.
 fn Choice.follow(edit self, map: WallMap) {
-  proved require @route.is_settled(), not @is_settled()
-  claim @route == old @route
+  proved require @planner.is_settled(), not @is_settled()
+  claim @planner == old @planner
     and @start == old @start
     and @margin == old @margin
     and @time_to_beat == old @time_to_beat
@@ -130,17 +132,17 @@ fn Choice.follow(edit self, map: WallMap) {
   hopeful = map.hopeful()
   prove every goals: CellSet {
     if @is_sound(map, goals) {
-      @is_on_route(map, goals) and (@leg.cells > 0 or @route.best_leg(hopeful, @at) is not none)
+      @is_on_route(map, goals) and (@leg.cells > 0 or @planner.best_leg(hopeful, @at) is not none)
     }
   } by {
     the_route_goes_on(self, map, goals)
   }
 
-  if @leg.cells == 0 { @leg = @route.best_leg(hopeful, @at) else return }
+  if @leg.cells == 0 { @leg = @planner.best_leg(hopeful, @at) else return }
   prove every goals: CellSet {
     if (old self).is_sound(map, goals) { @is_on_route(map, goals) }
   } by {
-    a_leg_adds_its_time(map, @at, @leg, goals, @route.acceleration, @route.ticks[@leg.end(@at)])
+    a_leg_adds_its_time(map, @at, @leg, goals, @planner.acceleration, @planner.ticks[@leg.end(@at)])
   }
 
   spec before = self
@@ -160,7 +162,7 @@ fn Choice.follow(edit self, map: WallMap) {
 
 fn Choice.is_farthest(self, cell: Cell) -> Bool {
   (other, _) = @farthest else return true
-  cells_apart(@robot, cell) > cells_apart(@robot, other)
+  cells_apart(@robot_cell, cell) > cells_apart(@robot_cell, other)
 }
 
 fn cells_apart(one: Cell, other: Cell) -> Int {

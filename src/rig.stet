@@ -92,7 +92,7 @@ pub fn Rig.tick(edit self) -> Step fails Crash {
   // The step that's reported is the one that the body took.
   claim succeeds and result.wheels == @body.wheels
 
-  look(@body, @maze, edit @sightings, edit @robot)
+  read_sensors(@body, @maze, edit @sightings, edit @robot)
 
   // A robot at rest has just seen what's ahead, so it isn't left waiting for its sensors.
   prove not @robot.needs_a_sighting()
@@ -103,7 +103,7 @@ pub fn Rig.tick(edit self) -> Step fails Crash {
 }
 
 // Tells the robot what the beams fall on.
-fn look(body: Body, maze: Maze, edit sightings: List<Sighting>, edit robot: Robot) {
+fn read_sensors(body: Body, maze: Maze, edit sightings: List<Sighting>, edit robot: Robot) {
   proved require is_true_map(robot.map, maze)
   claim is_true_map(robot.map, maze)
   claim learns_by_sight(old robot.map, robot.map, body, maze)

@@ -38,7 +38,7 @@ fn Surveyor.cell(self) -> Cell {
   cell_at((2 * @x - east) / (2 * cell_length), (2 * @y - north) / (2 * cell_length))
 }
 
-fn Surveyor.look(edit self, maze: Maze, range: Int) {
+fn Surveyor.cast_beams(edit self, maze: Maze, range: Int) {
   if @turned % quarter_turn != 0 { return }
 
   for quarters_right in -1..=1 {
@@ -62,7 +62,7 @@ fn survey(maze: Maze, settings: Settings) -> Survey {
   var rig = Rig.new(maze, settings), surveyor = Surveyor.new(maze.start)
   var steps = List<(Step, Stage)>()
   while rig.robot.stage() is not :finished | :gave_up {
-    if rig.robot.stage() is not :racing { surveyor.look(maze, settings.range) }
+    if rig.robot.stage() is not :racing { surveyor.cast_beams(maze, settings.range) }
     step = rig.tick()
     surveyor.follow(step)
     steps.push((step, rig.robot.stage()))

@@ -12,7 +12,7 @@ import ./flood { Flood, a_hoped_way_is_wet, a_known_way_is_wet, dry_is_cut_off }
 import ./grid { Cell, Grid, Heading, Slot, a_step_goes_along, ahead_is_along }
 import ./pilot { Pilot }
 import ./route {
-  Leg, Route, a_best_leg_is_found, a_known_way_has_a_time, learning_keeps_it_sure,
+  Leg, RoutePlanner, a_best_leg_is_found, a_known_way_has_a_time, learning_never_adds_gain,
   shows_the_quickest, times_are_exact,
 }
 import ./search_limit { SearchLimit }
@@ -43,10 +43,10 @@ pub type Confidence = unsure | within_margin | sure
 type Task =
   | seeking(Flood)
   | returning(Flood)
-  | timing(Route)
+  | timing(RoutePlanner)
   | choosing(Choice)
   | looking(Flood, Look)
-  | racing(Route, Leg)
+  | racing(RoutePlanner, Leg)
   | finished
   | gave_up
 
@@ -64,21 +64,21 @@ pub type Robot {
 }
   claim if @task is :seeking(flood) { flood.is_sound(@map, @goals) }
   claim if @task is :returning(flood) { flood.is_sound(@map, CellSet.of(@start)) }
-  claim if @task is :timing(route) {
-    route.is_sound(@map, @goals) and route.acceleration == @pilot.drive.acceleration
+  claim if @task is :timing(planner) {
+    planner.is_sound(@map, @goals) and planner.acceleration == @pilot.drive.acceleration
   }
 
   claim if @task is :choosing(choice) {
     choice.is_sound(@map, @goals)
       and choice.start == @start
       and choice.margin == @margin
-      and choice.route.acceleration == @pilot.drive.acceleration
+      and choice.planner.acceleration == @pilot.drive.acceleration
   }
 
   claim if @task is :looking(flood, look) { flood.is_sound(@map, CellSet.of(look.cell)) }
-  claim if @task is :racing(route, leg) {
-    route.is_sound(@map, @goals)
-      and route.acceleration == @pilot.drive.acceleration
+  claim if @task is :racing(planner, leg) {
+    planner.is_sound(@map, @goals)
+      and planner.acceleration == @pilot.drive.acceleration
       and leg.is_clear(@map, @pilot.stop)
   }
 
@@ -183,7 +183,7 @@ pub fn Robot.see(edit self, sighting: Sighting) {
 
   proof if @map != old @map {
     learning_keeps_the_way(old @map, @map, sighting)
-    learning_keeps_it_sure(old @map, @map, sighting, @start, @goals, @pilot.drive.acceleration)
+    learning_never_adds_gain(old @map, @map, sighting, @start, @goals, @pilot.drive.acceleration)
     news_leaves_less_unknown(old @map, @map, sighting)
   }
 }
@@ -277,7 +277,7 @@ fn Robot.repair_one(edit self) -> Bool {
 
   match edit @task {
     :seeking(flood) | :returning(flood) | :looking(flood, _) => flood.repair_one(@map)
-    :timing(route) | :racing(route, _) => route.repair_one(@map)
+    :timing(planner) | :racing(planner, _) => planner.repair_one(@map)
     :choosing(choice) => choice.repair_one(@map)
     :finished | :gave_up => false
   }
@@ -286,7 +286,7 @@ fn Robot.repair_one(edit self) -> Bool {
 fn Robot.is_plan_ready(self) -> Bool {
   match @task {
     :seeking(flood) | :returning(flood) | :looking(flood, _) => flood.is_settled()
-    :timing(route) | :racing(route, _) => route.is_settled()
+    :timing(planner) | :racing(planner, _) => planner.is_settled()
     :choosing(choice) => choice.is_settled()
     :finished | :gave_up => true
   }
@@ -324,8 +324,8 @@ fn Robot.steer(edit self) {
 
       _ = @pilot.steer(@map, heading)
     }
-    :racing(route, leg) => {
-      if leg.cells == 0 { leg = route.best_leg(@map, @pilot.stop) else return }
+    :racing(planner, leg) => {
+      if leg.cells == 0 { leg = planner.best_leg(@map, @pilot.stop) else return }
       spec end = leg.end(@pilot.stop)
       proof a_step_goes_along(@map.grid, @pilot.stop, leg.heading)
       if @pilot.steer(@map, leg.heading) { leg.cells -= 1 }

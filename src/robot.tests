@@ -22,10 +22,10 @@ test "it sets out for a wall on a route that would win, and stops when that's bl
     }
 
     hoped = plain_best_time(maze, build.acceleration, (cell, side) => {
-      if look.route.has(cell) { map.possible_exit(cell, side) } else { none }
+      if look.route_cells.has(cell) { map.possible_exit(cell, side) } else { none }
     })
 
-    expect look.route.has(look.cell) and not map.knows(look.cell, look.side)
+    expect look.route_cells.has(look.cell) and not map.knows(look.cell, look.side)
     expect hoped is some(quicker)
       and time_to_beat is some(known)
       and known - quicker > settings.margin

@@ -2,7 +2,7 @@
 //
 // The robot stops to turn, so a route is a series of legs, each a quarter turn and then a straight
 // from rest to rest. A leg's time depends only on its length, so one number a cell is enough.
-part proofs/route, proofs/sure
+part proofs/route, proofs/gain
 
 import ./cell_set { CellSet }
 import ./cell_table {
@@ -32,7 +32,7 @@ type Sweep { at: Cell, heading: Heading, cells: u8 }
 
 fn Sweep.new(at: Cell, heading: Heading) -> Sweep { Sweep { at, heading, cells: 0 } }
 
-pub type Route {
+pub type RoutePlanner {
   pub readonly acceleration: Acceleration,
   pub readonly ticks: CellTable,  // The best time found so far, from rest in each cell to a goal.
   improved: CellSet,              // These have to be swept.
@@ -41,21 +41,21 @@ pub type Route {
 }
 
 // Whatever is wrong with the times is waiting for repair.
-pub spec fn Route.is_sound(self, map: WallMap, goals: CellSet) -> Bool {
+pub spec fn RoutePlanner.is_sound(self, map: WallMap, goals: CellSet) -> Bool {
   @is_in_order(map) and every cell: Cell { goals.has(cell) == (@ticks[cell] == 0) }
 }
 
-pub fn Route.new(goals: CellSet, acceleration: Acceleration) -> Route {
+pub fn RoutePlanner.new(goals: CellSet, acceleration: Acceleration) -> RoutePlanner {
   claim every map: WallMap { result.is_sound(map, goals) }
 
-  Route { acceleration, ticks: blank_table(goals), improved: goals }
+  RoutePlanner { acceleration, ticks: blank_table(goals), improved: goals }
 }
 
-pub fn Route.is_settled(self) -> Bool { @sweep is none and @improved.is_empty() }
+pub fn RoutePlanner.is_settled(self) -> Bool { @sweep is none and @improved.is_empty() }
 
 // Tries to improve one cell's time. Returns false if there was nothing to do. The map has to stay
 // the same from one call to the next.
-pub fn Route.repair_one(edit self, map: WallMap) -> Bool {
+pub fn RoutePlanner.repair_one(edit self, map: WallMap) -> Bool {
   claim changed_cells(old @ticks, @ticks) <= Int(result)
   claim every cell: Cell { (@ticks[cell] == 0) == (old @ticks[cell] == 0) }
   claim if (old self).is_in_order(map) { @is_in_order(map) }
@@ -99,7 +99,7 @@ pub fn Route.repair_one(edit self, map: WallMap) -> Bool {
 
 // Returns the first leg of the quickest route from a cell, or none if that's a goal or has no
 // route.
-pub fn Route.best_leg(self, map: WallMap, from: Cell) -> Leg? {
+pub fn RoutePlanner.best_leg(self, map: WallMap, from: Cell) -> Leg? {
   claim if result is some(leg) {
     @is_best(leg, map, from)
   } else {
@@ -128,14 +128,20 @@ pub fn Route.best_leg(self, map: WallMap, from: Cell) -> Leg? {
 }
 
 // Whether a leg is known to be open, and takes just the time that the table falls by along it.
-pub spec fn Route.is_best(self, leg: Leg, map: WallMap, from: Cell) -> Bool {
+pub spec fn RoutePlanner.is_best(self, leg: Leg, map: WallMap, from: Cell) -> Bool {
   leg.is_clear(map, from)
     and leg.cells > 0
     and @ticks[leg.end(from)] + leg_time(leg.cells, @acceleration) == @ticks[from]
 }
 
 // The same, for a leg that's given by its end.
-pub spec fn Route.is_best_end(self, map: WallMap, from: Cell, end: Cell, heading: Heading) -> Bool {
+pub spec fn RoutePlanner.is_best_end(
+  self,
+  map: WallMap,
+  from: Cell,
+  end: Cell,
+  heading: Heading,
+) -> Bool {
   map.is_clear(from, end, heading)
     and end != from
     and @ticks[end] + leg_time(cells_ahead(from, end, heading), @acceleration) == @ticks[from]
@@ -187,7 +193,7 @@ pub spec fn shows_the_quickest(
   }
 }
 
-fn Route.offer(edit self, cell: Cell, ticks: Int) {
+fn RoutePlanner.offer(edit self, cell: Cell, ticks: Int) {
   if ticks < @ticks[cell] {
     @ticks[cell] = u16(ticks)
     @improved.add(cell)
@@ -204,7 +210,7 @@ pub spec fn leg_time(cells: Int, acceleration: Acceleration) -> Int {
     + ticks_to_roll(u32(cells.clamp(1, 255) * cell_length), acceleration)
 }
 
-fn Route.leg_ticks(self, cells: u8) -> Int {
+fn RoutePlanner.leg_ticks(self, cells: u8) -> Int {
   claim result == leg_time(cells, @acceleration)
 
   ticks_to_roll(quarter_turn, @acceleration)

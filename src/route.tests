@@ -18,16 +18,16 @@ const stairs_or_round = """
 // Plans with every wall known but for one slot, and returns the legs from the start.
 fn legs(text: Str, unknown: Int? = none) -> List<(Heading, u8)> {
   maze = mazes.parse(text)
-  var map = WallMap.new(maze.grid), route = Route.new(maze.goals, 400)
+  var map = WallMap.new(maze.grid), planner = RoutePlanner.new(maze.goals, 400)
   for slot, is_wall in maze.walls {
     if slot != unknown { _ = map.record(slot, is_wall) }
   }
 
-  while route.repair_one(map) {}
-  expect route.is_settled()
+  while planner.repair_one(map) {}
+  expect planner.is_settled()
 
   var at = maze.start, found = List<(Heading, u8)>()
-  while route.best_leg(map, at) is some(leg) {
+  while planner.best_leg(map, at) is some(leg) {
     found.push((leg.heading, leg.cells))
     for _ in 0..leg.cells {
       at = maze.exit(at, leg.heading) else panic("it ran into a wall")
@@ -47,6 +47,8 @@ test "a passage that hasn't been seen isn't used" {
 }
 
 test "the slowest possible route's time fits in the table" {
-  route = Route.new(CellSet.new(), 50)
-  for cells in 1..16 { expect route.leg_ticks(u8(cells)) * 255 / cells < unreached }
+  planner = RoutePlanner.new(CellSet.new(), 50)
+  for cells in 1..16 {
+    expect planner.leg_ticks(u8(cells)) * 255 / cells < unreached
+  }
 }

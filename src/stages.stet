@@ -72,11 +72,11 @@ fn Robot.move_on_in_search(edit self) {
   }
 
   match @task {
-    :timing(route) if route.is_settled() => {
-      proof a_known_way_has_a_time(route, @map, @goals, @start)
-      proof times_are_exact(route, @map, @goals, @start)
-      known = route.ticks[@start]
-      choice = Choice.new(@start, @goals, route.acceleration, known, @margin, @pilot.stop)
+    :timing(planner) if planner.is_settled() => {
+      proof a_known_way_has_a_time(planner, @map, @goals, @start)
+      proof times_are_exact(planner, @map, @goals, @start)
+      known = planner.ticks[@start]
+      choice = Choice.new(@start, @goals, planner.acceleration, known, @margin, @pilot.stop)
       @task = :choosing(choice)
     }
     :choosing(choice) if choice.is_settled() and choice.look() is some(look) =>
@@ -101,11 +101,11 @@ fn Robot.search_ending(self) -> Confidence? {
 
 fn Robot.returning_task(self) -> Task { :returning(Flood.new(CellSet.of(@start))) }
 
-fn Robot.timing_task(self) -> Task { :timing(@new_route()) }
+fn Robot.timing_task(self) -> Task { :timing(@new_planner()) }
 
 fn Robot.racing_task(self) -> Task {
   proof ahead_is_along(@start, @start, @pilot.heading)
-  :racing(@new_route(), Leg { heading: @pilot.heading, cells: 0 })
+  :racing(@new_planner(), Leg { heading: @pilot.heading, cells: 0 })
 }
 
-fn Robot.new_route(self) -> Route { Route.new(@goals, @pilot.drive.acceleration) }
+fn Robot.new_planner(self) -> RoutePlanner { RoutePlanner.new(@goals, @pilot.drive.acceleration) }

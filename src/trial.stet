@@ -5,7 +5,7 @@ import ./maze { Maze }
 import ./rig { Rig, ends_rightly, is_true_map }
 import ./robot { Robot, Stage, Step }
 import ./settings { Settings }
-import ./verdict { has_the_best_route, sure_is_right }
+import ./verdict { has_the_best_route, real_gain_is_within_margin }
 
 // A stop for thought. `step` is the place in its lap's path.
 pub data Pause { start: Int, ticks: Int = 0, repairs: Int = 0, step: Size }
@@ -90,8 +90,8 @@ pub fn run(maze: Maze, settings: Settings) -> Trial {
       proof ends_rightly(rig)
 
       // What the map shows holds in the maze, whether the robot is sure or within the margin.
-      proof sure_is_right(rig.robot.map, maze, settings.acceleration, margin: 0)
-      proof sure_is_right(rig.robot.map, maze, settings.acceleration, settings.margin)
+      proof real_gain_is_within_margin(rig.robot.map, maze, settings.acceleration, margin: 0)
+      proof real_gain_is_within_margin(rig.robot.map, maze, settings.acceleration, settings.margin)
       return Trial { laps, robot: rig.robot, body: rig.body }
     }
 

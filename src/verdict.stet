@@ -7,8 +7,8 @@ import ./grid { Cell, cells_ahead, max_slots }
 import ./maze { Maze }
 import ./rig { is_true_map }
 import ./route {
-  Leg, Route, Run, a_known_way_has_a_time, can_finish, is_route, run_time, shows_the_quickest,
-  tables_tell_if_sure, times_are_exact,
+  Leg, RoutePlanner, Run, a_known_way_has_a_time, can_finish, is_route, run_time,
+  shows_the_quickest, tables_tell_the_gain, times_are_exact,
 }
 import ./units { Acceleration, quarter_turn }
 import ./wall_map { WallMap }
@@ -60,8 +60,10 @@ pub fn judge(maze: Maze, map: WallMap, acceleration: Acceleration) -> Verdict {
   proof if map.leads_to(maze.start, maze.goals) {
     a_known_way_has_a_time(known, map, maze.goals, maze.start)
     times_are_exact(known, map, maze.goals, maze.start)
-    tables_tell_if_sure(hoped, map, maze.goals, maze.start, known.ticks[maze.start], margin: 0)
-    if is_true_map(map, maze) { sure_is_right(map, maze, acceleration, margin: 0) }
+    tables_tell_the_gain(hoped, map, maze.goals, maze.start, known.ticks[maze.start], margin: 0)
+    if is_true_map(map, maze) {
+      real_gain_is_within_margin(map, maze, acceleration, margin: 0)
+    }
   }
 
   if known.ticks[maze.start] <= hoped.ticks[maze.start] { return :sure }
@@ -69,18 +71,18 @@ pub fn judge(maze: Maze, map: WallMap, acceleration: Acceleration) -> Verdict {
   :unsure(timed_run(hoped, maze.start), timed_run(best, maze.start))
 }
 
-fn plan(maze: Maze, map: WallMap, acceleration: Acceleration) -> Route {
+fn plan(maze: Maze, map: WallMap, acceleration: Acceleration) -> RoutePlanner {
   claim result.is_sound(map, maze.goals) and result.is_settled()
   claim result.acceleration == acceleration
 
-  var route = Route.new(maze.goals, acceleration)
-  while route.repair_one(map) {}
-  route
+  var planner = RoutePlanner.new(maze.goals, acceleration)
+  while planner.repair_one(map) {}
+  planner
 }
 
 // A plan begins each leg with a turn, but the stopwatch doesn't count the first.
-fn timed_run(route: Route, start: Cell) -> Int {
-  route.ticks[start] - ticks_to_roll(quarter_turn, route.acceleration)
+fn timed_run(planner: RoutePlanner, start: Cell) -> Int {
+  planner.ticks[start] - ticks_to_roll(quarter_turn, planner.acceleration)
 }
 
 fn whole_map(maze: Maze) -> WallMap {

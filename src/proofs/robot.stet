@@ -34,8 +34,8 @@ pub spec fn Robot.needs_a_sighting(self) -> Bool {
 pub spec fn Robot.plan(self) -> CellTable {
   match @task {
     :seeking(flood) | :returning(flood) | :looking(flood, _) => flood.distances
-    :timing(route) | :racing(route, _) => route.ticks
-    :choosing(choice) => choice.route.ticks
+    :timing(planner) | :racing(planner, _) => planner.ticks
+    :choosing(choice) => choice.planner.ticks
     :finished | :gave_up => @blank_plan()
   }
 }
@@ -64,10 +64,10 @@ spec fn Robot.leg_end(self) -> Cell {
 // In a race, it has the same straight as before. Or else it has come to the end of that one, and
 // the next begins a quickest route from there.
 pub spec fn Robot.keeps_to_best_route(self, before: Robot) -> Bool {
-  if @task is :racing(route, leg) and @leg_end() != before.leg_end() {
+  if @task is :racing(planner, leg) and @leg_end() != before.leg_end() {
     before.pilot.stop == before.leg_end()
-      and route.is_settled()
-      and route.is_best_end(@map, before.leg_end(), @leg_end(), leg.heading)
+      and planner.is_settled()
+      and planner.is_best_end(@map, before.leg_end(), @leg_end(), leg.heading)
   }
 }
 
@@ -112,7 +112,7 @@ spec fn Robot.search_stages_left(self) -> Int {
 spec fn Robot.thinking_left(self) -> (Int, Int, Int) {
   match @task {
     :seeking(flood) | :returning(flood) | :looking(flood, _) => flood.work_left(@map)
-    :timing(route) | :racing(route, _) => route.work_left()
+    :timing(planner) | :racing(planner, _) => planner.work_left()
     :choosing(choice) => choice.work_left()
     :finished | :gave_up => (0, 0, 0)
   }
@@ -137,8 +137,8 @@ spec fn Robot.steering_left(self) -> (Int, Int, Int) {
         }
       ),
     )
-    :racing(route, leg) =>
-      (route.ticks[leg.end(@pilot.stop)], leg.cells, Int(leg.heading != @pilot.heading))
+    :racing(planner, leg) =>
+      (planner.ticks[leg.end(@pilot.stop)], leg.cells, Int(leg.heading != @pilot.heading))
     :timing(_) | :choosing(_) | :finished | :gave_up => (0, 0, 0)
   }
 }
@@ -164,7 +164,7 @@ proof fn a_ready_plan_shows_the_way(robot: Robot) {
     }
     :looking(flood, look) => robot.pilot.stop == look.cell
       or any heading: Heading { flood.leads_down(robot.map, robot.pilot.stop, heading) }
-    :racing(route, _) => route.best_leg(robot.map, robot.pilot.stop) is not none
+    :racing(planner, _) => planner.best_leg(robot.map, robot.pilot.stop) is not none
     :timing(_) | :choosing(_) | :finished | :gave_up => true
   }
 
@@ -178,8 +178,8 @@ proof fn a_ready_plan_shows_the_way(robot: Robot) {
     a_known_way_is_wet(flood, map, CellSet.of(look.cell), stop, robot.start)
   }
 
-  if robot.task is :racing(route, _) {
-    a_known_way_has_a_time(route, map, robot.goals, stop)
-    a_best_leg_is_found(route, map, robot.goals, stop)
+  if robot.task is :racing(planner, _) {
+    a_known_way_has_a_time(planner, map, robot.goals, stop)
+    a_best_leg_is_found(planner, map, robot.goals, stop)
   }
 }

@@ -1,7 +1,12 @@
-// Why being sure of a true map rules out a quicker route in the maze.
+// Why no route in the maze gains more than a true map says that one might.
 part of verdict
 
-pub proof fn sure_is_right(map: WallMap, maze: Maze, acceleration: Acceleration, margin: Int) {
+pub proof fn real_gain_is_within_margin(
+  map: WallMap,
+  maze: Maze,
+  acceleration: Acceleration,
+  margin: Int,
+) {
   require is_true_map(map, maze)
   claim if shows_the_quickest(map, maze.start, maze.goals, acceleration, margin) {
     has_the_best_route(map, maze, acceleration, margin)

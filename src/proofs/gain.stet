@@ -1,40 +1,41 @@
-// Why two settled tables tell whether the robot is sure, and why it then stays so.
+// Why two settled tables tell how much an unseen route might gain, and why that never grows. The
+// robot is sure when the gain is within a margin of 0.
 part of route
 
 // A settled table's time is that of the quickest route: one takes that long, and none takes less.
-pub proof fn times_are_exact(route: Route, map: WallMap, goals: CellSet, from: Cell) {
-  require route.is_sound(map, goals), route.is_settled()
+pub proof fn times_are_exact(planner: RoutePlanner, map: WallMap, goals: CellSet, from: Cell) {
+  require planner.is_sound(map, goals), planner.is_settled()
   claim every time: Int {
-    if can_finish(map, from, goals, route.acceleration, time) { route.ticks[from] <= time }
+    if can_finish(map, from, goals, planner.acceleration, time) { planner.ticks[from] <= time }
   }
 
   claim every time: Int {
-    if route.ticks[from] != unreached and route.ticks[from] <= time {
-      can_finish(map, from, goals, route.acceleration, time)
+    if planner.ticks[from] != unreached and planner.ticks[from] <= time {
+      can_finish(map, from, goals, planner.acceleration, time)
     }
   }
 
   prove every run: Run {
     if is_route(run.legs, map, from, goals) {
-      route.ticks[from] <= run_time(run.legs, route.acceleration)
+      planner.ticks[from] <= run_time(run.legs, planner.acceleration)
     }
   } by {
-    no_route_is_quicker(route, map, goals, from, run.legs)
+    no_route_is_quicker(planner, map, goals, from, run.legs)
   }
 
-  if route.ticks[from] != unreached { a_time_is_achieved(route, map, goals, from) }
+  if planner.ticks[from] != unreached { a_time_is_achieved(planner, map, goals, from) }
 }
 
-proof fn a_time_is_achieved(route: Route, map: WallMap, goals: CellSet, from: Cell) {
-  require route.is_sound(map, goals), route.is_settled(), route.ticks[from] != unreached
-  claim can_finish(map, from, goals, route.acceleration, route.ticks[from])
-  decreases route.ticks[from]
+proof fn a_time_is_achieved(planner: RoutePlanner, map: WallMap, goals: CellSet, from: Cell) {
+  require planner.is_sound(map, goals), planner.is_settled(), planner.ticks[from] != unreached
+  claim can_finish(map, from, goals, planner.acceleration, planner.ticks[from])
+  decreases planner.ticks[from]
 
   if not goals.has(from) {
-    a_best_leg_is_found(route, map, goals, from)
-    if route.best_leg(map, from) is some(leg) {
-      a_time_is_achieved(route, map, goals, leg.end(from))
-      a_leg_adds_its_time(map, from, leg, goals, route.acceleration, route.ticks[leg.end(from)])
+    a_best_leg_is_found(planner, map, goals, from)
+    if planner.best_leg(map, from) is some(leg) {
+      a_time_is_achieved(planner, map, goals, leg.end(from))
+      a_leg_adds_its_time(map, from, leg, goals, planner.acceleration, planner.ticks[leg.end(from)])
     }
   }
 }
@@ -72,10 +73,9 @@ pub proof fn a_leg_adds_its_time(
   }
 }
 
-// The robot is sure just when the hopeful plan doesn't beat the quickest known time, and
-// within a margin just when it doesn't beat it by more.
-pub proof fn tables_tell_if_sure(
-  hoped: Route,
+// The gain is within a margin just when the hopeful plan beats the quickest known time by no more.
+pub proof fn tables_tell_the_gain(
+  hoped: RoutePlanner,
   map: WallMap,
   goals: CellSet,
   from: Cell,
@@ -150,7 +150,7 @@ proof fn more_gaps_keep_a_route(
 }
 
 // A sighting can only add to the known routes, and take from the hoped-for ones.
-pub proof fn learning_keeps_it_sure(
+pub proof fn learning_never_adds_gain(
   before: WallMap,
   after: WallMap,
   sighting: Sighting,
