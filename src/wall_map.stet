@@ -48,11 +48,19 @@ pub fn WallMap.record(edit self, slot: Slot, is_wall: Bool) -> Bool {
   true
 }
 
-// Returns the map as it would be if every wall that hasn't been sensed were a gap.
+// Returns the map as it would be if every wall that hasn't been sensed were a gap. Its known exits
+// are this map's possible ones. It's for the route planner, which follows only known exits, so that
+// one planner and one proof serve for both the known route and the hoped-for one.
 pub fn WallMap.hopeful(self) -> WallMap {
   claim result.grid == @grid
   claim every slot: Slot {
     result.at(slot) == if @at(slot) is :closed { Wall.closed } else { Wall.open }
+  }
+
+  claim every cell: Cell {
+    every heading: Heading {
+      result.known_exit(cell, heading) == @possible_exit(cell, heading)
+    }
   }
 
   var bits = @bits
@@ -87,6 +95,8 @@ pub spec fn WallMap.unknown_count(self) -> Int {
 }
 
 // Returns the next cell, unless a wall is known to be in the way. Exploring plans by these.
+// It's `hopeful().known_exit` without the copy of the map, which the flood would otherwise make for
+// each repair.
 pub fn WallMap.possible_exit(self, cell: Cell, heading: Heading) -> Cell? {
   edge = try @grid.edge(cell, heading)
   if @at(edge.slot) is :closed { none } else { edge.to }
