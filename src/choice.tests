@@ -1,7 +1,7 @@
 import random
 import ./drive { ticks_to_roll }
 import ./grid { Grid, cell_at }
-import ./samples { Percent, Recipe, plain_best_time, plain_hoped_time }
+import ./samples { Percent, Recipe, plain_hoped_time, plain_hoped_time_along, plain_known_time }
 import ./units { quarter_turn }
 
 // Returns how many repairs that took.
@@ -24,8 +24,7 @@ test "it picks an unsensed wall on a quickest hoped-for route, just when that's 
     if rng.below(if is_wall { 100 } else { 1000 }) >= unsensed { _ = map.record(slot, is_wall) }
   }
 
-  known =
-    plain_best_time(maze, acceleration, (cell, side) => map.known_exit(cell, side)) else return
+  known = plain_known_time(maze, acceleration, map) else return
   time_to_beat = u16(known + ticks_to_roll(quarter_turn, acceleration))
   hoped = plain_hoped_time(maze, acceleration, map) else panic("the known route is hoped for too")
   gain = known - hoped
@@ -37,9 +36,7 @@ test "it picks an unsensed wall on a quickest hoped-for route, just when that's 
   look = choice.look() else return
   expect not look.is_over(map) and look.route_cells.has(look.cell)
   expect map.possible_exit(look.cell, look.side).map(next => look.route_cells.has(next)) == true
-  expect hoped == plain_best_time(maze, acceleration, (cell, side) => {
-    if look.route_cells.has(cell) { map.possible_exit(cell, side) } else { none }
-  })
+  expect hoped == plain_hoped_time_along(look.route_cells, maze, acceleration, map)
 }
 
 // The route is the five cells of the bottom row, and nothing has been sensed.

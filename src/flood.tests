@@ -31,17 +31,15 @@ test "walls that arrive in mid-repair end in a plain search's distances" (
 
   _ = flood.settle(map)
   expect flood.is_settled()
-  expected = plain_distances(maze.goals, (cell, heading) => maze.exit(cell, heading))
+  expected = plain_distances(maze)
   for cell in cells {
     expect flood.distance(cell).map(steps => Int(steps)) == expected.get(cell)
   }
 }
 
 fn flooded_from_corner() -> (Flood, WallMap) {
-  var targets = CellSet.new()
-  targets.add(cell_at(0, 0))
   map = WallMap.new(Grid { width: 16, height: 16 })
-  var flood = Flood.new(targets)
+  var flood = Flood.new(CellSet.of(cell_at(0, 0)))
   _ = flood.settle(map)
   (flood, map)
 }
@@ -68,10 +66,8 @@ test "the way down is straight on if it can be" {
 }
 
 test "a repair changes one distance at most, even in an open room" {
-  var targets = CellSet.new()
-  targets.add(cell_at(2, 2))
   map = WallMap.new(Grid { width: 5, height: 5 })
-  var flood = Flood.new(targets)
+  var flood = Flood.new(CellSet.of(cell_at(2, 2)))
   while not flood.is_settled() {
     before = flood.distances
     expect flood.repair_one(map)

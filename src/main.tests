@@ -3,7 +3,7 @@ import server/scenarios { CommandResult, run_command, write_file }
 import ./grid { Cell, Heading, column_of, row_of }
 import ./picture { cell_name }
 import ./robot { memory_bytes }
-import ./samples { Build, Recipe, ShortLimit, SmallMargin, file_of, limit_of, plain_distances }
+import ./samples { Build, Recipe, ShortLimit, SmallMargin, file_of, has_a_plain_way, limit_of }
 import ./settings { Margin }
 
 const small: Str = embed "../mazes/small.txt"
@@ -415,7 +415,7 @@ test "the report tells of drives that the maze allows, and ends as a plain searc
     expect outcome.stdout.count("bytes") == 1
 
     (_, end) = retrace(maze, sections[1].trim_prefix("EXPLORATION\n"))
-    if not plain_distances(maze.goals, (cell, side) => maze.exit(cell, side)).has(maze.start) {
+    if not has_a_plain_way(maze) {
       expect outcome.exit_code == 1 and sections[4].starts_with("The goal is unreachable")
       return
     }

@@ -61,7 +61,7 @@ data Survey { steps: List<(Step, Stage)>, lit: Set<Slot> }
 fn survey(maze: Maze, settings: Settings) -> Survey {
   var rig = Rig.new(maze, settings), surveyor = Surveyor.new(maze.start)
   var steps = List<(Step, Stage)>()
-  while rig.robot.stage() is not :finished | :gave_up {
+  while not rig.robot.is_over() {
     if rig.robot.stage() is not :racing { surveyor.cast_beams(maze, settings.range) }
     step = rig.tick()
     surveyor.follow(step)

@@ -1,5 +1,5 @@
 import ./rig { Rig }
-import ./samples { Build, Recipe, SmallMargin, plain_best_time }
+import ./samples { Build, Recipe, SmallMargin, plain_hoped_time_along, plain_known_time }
 
 test "it sets out for a wall on a route that would win, and stops when that's blocked" (
   recipe: Recipe,
@@ -15,15 +15,12 @@ test "it sets out for a wall on a route that would win, and stops when that's bl
     :looking(_, look) = rig.robot.task else continue
     map = rig.robot.map
     if stage is :choosing {
-      time_to_beat =
-        plain_best_time(maze, build.acceleration, (cell, side) => map.known_exit(cell, side))
+      time_to_beat = plain_known_time(maze, build.acceleration, map)
     } else if rig.robot.pilot.stop == stop {
       continue
     }
 
-    hoped = plain_best_time(maze, build.acceleration, (cell, side) => {
-      if look.route_cells.has(cell) { map.possible_exit(cell, side) } else { none }
-    })
+    hoped = plain_hoped_time_along(look.route_cells, maze, build.acceleration, map)
 
     expect look.route_cells.has(look.cell) and not map.knows(look.cell, look.side)
     expect hoped is some(quicker)

@@ -96,31 +96,29 @@ pub fn cells_of(grid: Grid) -> List<Cell> {
   cells
 }
 
-// A breadth-first search from the targets.
-pub fn plain_distances(targets: CellSet, exit: fn(Cell, Heading) -> Cell?) -> Map<Cell, Int> {
+// A breadth-first search of the real maze, from its goals.
+pub fn plain_distances(maze: Maze) -> Map<Cell, Int> {
   var distances = Map<Cell, Int>(), queue = Deque<(Cell, Int)>()
   for cell in 0..max_cells {
-    if targets.has(u8(cell)) { queue.push_back((u8(cell), 0)) }
+    if maze.goals.has(u8(cell)) { queue.push_back((u8(cell), 0)) }
   }
 
   while queue.pop_front() is some((cell, distance)) {
     if distances.has(cell) { continue }
     distances[cell] = distance
     for heading in Heading.all {
-      if exit(cell, heading) is some(next) { queue.push_back((next, distance + 1)) }
+      if maze.exit(cell, heading) is some(next) { queue.push_back((next, distance + 1)) }
     }
   }
 
   distances
 }
 
+pub fn has_a_plain_way(maze: Maze) -> Bool { plain_distances(maze).has(maze.start) }
+
 // Dijkstra's search over every cell and heading, with turns and straights as separate moves. The
 // robot may face any way before the clock starts.
-pub fn plain_best_time(
-  maze: Maze,
-  acceleration: Acceleration,
-  exit: fn(Cell, Heading) -> Cell?,
-) -> Int? {
+fn plain_time(maze: Maze, acceleration: Acceleration, exit: fn(Cell, Heading) -> Cell?) -> Int? {
   var queue = Heap<(Int, Cell, Heading)>(), done = Set<(Cell, Heading)>()
   for heading in Heading.all { queue.push((0, maze.start, heading), (a, b) => a.0 < b.0) }
   while queue.pop((a, b) => a.0 < b.0) is some((time, cell, heading)) {
@@ -144,7 +142,29 @@ pub fn plain_best_time(
   none
 }
 
-// The same, if every wall that the map doesn't have is a gap.
+// The quickest timed run in the real maze.
+pub fn plain_best_time(maze: Maze, acceleration: Acceleration) -> Int? {
+  plain_time(maze, acceleration, (cell, side) => maze.exit(cell, side))
+}
+
+// The quickest through passages that the map knows.
+pub fn plain_known_time(maze: Maze, acceleration: Acceleration, map: WallMap) -> Int? {
+  plain_time(maze, acceleration, (cell, side) => map.known_exit(cell, side))
+}
+
+// The quickest if every wall that the map doesn't have is a gap.
 pub fn plain_hoped_time(maze: Maze, acceleration: Acceleration, map: WallMap) -> Int? {
-  plain_best_time(maze, acceleration, (cell, side) => map.possible_exit(cell, side))
+  plain_time(maze, acceleration, (cell, side) => map.possible_exit(cell, side))
+}
+
+// The same, but by way of these cells alone.
+pub fn plain_hoped_time_along(
+  cells: CellSet,
+  maze: Maze,
+  acceleration: Acceleration,
+  map: WallMap,
+) -> Int? {
+  plain_time(maze, acceleration, (cell, side) => {
+    if cells.has(cell) { map.possible_exit(cell, side) } else { none }
+  })
 }

@@ -3,14 +3,14 @@ import ./maze as mazes
 import ./drive { ticks_to_roll }
 import ./units { cell_length }
 import ./samples {
-  Build, Recipe, ShortLimit, SmallMargin, limit_of, plain_best_time, plain_distances,
-  plain_hoped_time,
+  Build, Recipe, ShortLimit, SmallMargin, has_a_plain_way, limit_of, plain_best_time,
+  plain_hoped_time, plain_known_time,
 }
 
 test "it gets there and back, unless a plain search finds no way" (recipe: Recipe, build: Build) {
   maze = recipe.build()
   trial = run(maze, build.settings())
-  if not plain_distances(maze.goals, (cell, side) => maze.exit(cell, side)).has(maze.start) {
+  if not has_a_plain_way(maze) {
     expect trial.robot.stage() == :gave_up and trial.laps.size == 1
     return
   }
@@ -49,11 +49,7 @@ test "a slow planner pauses where a fast one doesn't" {
 
 fn expect_best_known_run(maze: Maze, settings: Settings) {
   trial = run(maze, settings)
-  best = plain_best_time(
-    maze,
-    settings.acceleration,
-    (cell, side) => trial.robot.map.known_exit(cell, side),
-  )
+  best = plain_known_time(maze, settings.acceleration, trial.robot.map)
   expect (best is none) == (trial.robot.stage() is :gave_up)
   if best is none or maze.goals.has(maze.start) { return }
 
@@ -125,10 +121,9 @@ fn expect_sound_search(maze: Maze, settings: Settings) {
   expect trial.laps[trial.laps.size - 1].path[0] == maze.start
 
   (map, acceleration, time) = (trial.robot.map, settings.acceleration, trial.race_time())
-  expect time == plain_best_time(maze, acceleration, (cell, side) => map.known_exit(cell, side))
+  expect time == plain_known_time(maze, acceleration, map)
   expect time <= plain.race_time()
-  best = plain_best_time(maze, acceleration, (cell, side) => maze.exit(cell, side))
-    else panic("the robot found a route")
+  best = plain_best_time(maze, acceleration) else panic("the robot found a route")
   margin = if settings.search_limit is :unlimited { 0 } else { settings.margin }
   match trial.robot.confidence {
     :sure => expect search.end <= deadline and trial.hoped_gain(maze) == 0 and time == best

@@ -1,4 +1,4 @@
-import ./samples { Build, Recipe, plain_best_time, plain_hoped_time }
+import ./samples { Build, Recipe, plain_best_time, plain_hoped_time, plain_known_time }
 import ./trial
 
 test "the verdict on a trial's map is that of a plain search" (recipe: Recipe, build: Build) {
@@ -7,9 +7,8 @@ test "the verdict on a trial's map is that of a plain search" (recipe: Recipe, b
 
   acceleration = build.acceleration
   map = trial.run(maze, build.settings()).robot.map
-  known =
-    plain_best_time(maze, acceleration, (cell, side) => map.known_exit(cell, side)) else return
-  best = plain_best_time(maze, acceleration, (cell, side) => maze.exit(cell, side))
+  known = plain_known_time(maze, acceleration, map) else return
+  best = plain_best_time(maze, acceleration)
   hoped = plain_hoped_time(maze, acceleration, map)
   match judge(maze, map, acceleration) {
     :sure => expect hoped == known and best == known
