@@ -16,7 +16,7 @@ test "it picks an unsensed wall on a quickest hoped-for route, just when that's 
   acceleration: Acceleration,
   unsensed: Percent,
 ) {
-  maze = recipe.build()
+  maze = recipe.maze()
   if maze.goals.has(maze.start) { return }
 
   var map = WallMap.new(maze.grid), rng = random.new(recipe.seed)

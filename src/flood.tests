@@ -17,7 +17,7 @@ test "walls that arrive in mid-repair end in a plain search's distances" (
   recipe: Recipe,
   pace: u8,
 ) {
-  maze = recipe.build()
+  maze = recipe.maze()
   var map = WallMap.new(maze.grid), flood = Flood.new(maze.goals), rng = random.new(recipe.seed)
   var cells = cells_of(maze.grid)
   rng.shuffle(edit cells)

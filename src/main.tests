@@ -3,7 +3,7 @@ import server/scenarios { CommandResult, run_command, write_file }
 import ./grid { Cell, Heading, column_of, row_of }
 import ./picture { cell_name }
 import ./robot { memory_bytes }
-import ./samples { Build, Recipe, ShortLimit, SmallMargin, file_of, has_a_plain_way, limit_of }
+import ./samples { Hardware, Recipe, ShortLimit, SmallMargin, file_of, has_a_plain_way, limit_of }
 import ./settings { Margin }
 
 const small: Str = embed "../mazes/small.txt"
@@ -387,14 +387,14 @@ fn retrace(maze: mazes.Maze, timeline: Str) -> (List<(Cell, Heading)>, Cell) {
 
 test "the report tells of drives that the maze allows, and ends as a plain search does" (
   recipe: Recipe,
-  build: Build,
+  hardware: Hardware,
   seconds: ShortLimit?,
   margin: SmallMargin,
 ) with scenarios {
-  maze = recipe.build()
+  maze = recipe.maze()
   if maze.goals.has(maze.start) { return }
 
-  Settings { acceleration, range, allowance, .. } = build.settings()
+  Settings { acceleration, range, allowance, .. } = hardware.settings()
   accel = "{acceleration / 100}.{(acceleration % 100).zero_pad(2)}"
   limit = " --search {limit_of(seconds)}"
   search = each("", limit, "{limit} --margin {margin / 100}.{(margin % 100).zero_pad(2)}")
@@ -445,7 +445,7 @@ test "a trial says that it ignores the margin just when it does, and says nothin
   margin: Margin,
   is_brief: Bool,
 ) with scenarios {
-  maze = recipe.build()
+  maze = recipe.maze()
   if maze.goals.has(maze.start) { return }
 
   options = "- --search {limit_of(seconds)}{if is_brief { " --brief" } else { "" }}"

@@ -13,7 +13,7 @@ test "reads the walls, the start and the goal" {
 }
 
 test "any maze that's written out reads back the same" (recipe: Recipe) {
-  maze = recipe.build()
+  maze = recipe.maze()
   if maze.goals.has(maze.start) { return }
 
   parsed = parse(file_of(maze))

@@ -6,7 +6,7 @@ import ./wiring { Sighting }
 
 // However fickle or slow the planner is, the pilot keeps the body safe and knows where it stops.
 test "no planner can crash the body" (recipe: Recipe, acceleration: Acceleration, range: u8) {
-  maze = recipe.build()
+  maze = recipe.maze()
   var pilot = Pilot.new(maze.start, acceleration), map = WallMap.new(maze.grid)
   var body = Body.new(maze.start, acceleration, 90 + 10 * Int(range))
   var rng = random.new(recipe.seed), sightings = List<Sighting>()

@@ -1,6 +1,6 @@
 import ./grid { cell_at, column_of, max_slots, row_of }
 import ./robot { Stage }
-import ./samples { Build, Recipe, ShortLimit, limit_of }
+import ./samples { Hardware, Recipe, ShortLimit, limit_of }
 import ./units { cell_length, millimeter, quarter_turn }
 
 // Follows the robot by its wheels alone, and works out which walls its beams fall on. It uses
@@ -87,12 +87,12 @@ fn known_count(map: WallMap) -> Int {
 
 test "it knows just the walls that a beam has reached, and the rest make no difference" (
   recipe: Recipe,
-  build: Build,
+  hardware: Hardware,
   seconds: ShortLimit?,
 ) {
   set_time_limit(120s)
-  maze = recipe.build()
-  settings = build.settings(each(:seconds(0), limit_of(seconds)))
+  maze = recipe.maze()
+  settings = hardware.settings(each(:seconds(0), limit_of(seconds)))
   surveyed = survey(maze, settings)
 
   var altered = copy maze

@@ -15,9 +15,9 @@ pub type Percent = Int where 0 <= it <= 100
 // then has some of its walls knocked out and some of its passages blocked.
 pub data Recipe { grid: Grid, seed: u64, opened: Percent, blocked: Percent, has_two_goals: Bool }
 
-pub fn Recipe.build(self) -> Maze {
+pub fn Recipe.maze(self) -> Maze {
   var rng = random.new(@seed), walls = [true; max_slots]
-  var path = [cell_at(0, 0)].map(cell => cell), seen = Set.of(path)
+  var path: List<Cell> = [cell_at(0, 0)], seen = Set.of(path)
   while path.last() is some(cell) {
     ways = Heading.all.filter_map(heading => @grid.edge(cell, heading))
     if rng.choice(ways.filter(edge => not seen.has(edge.to))) is some(edge) {
@@ -70,10 +70,11 @@ pub fn limit_of(seconds: ShortLimit?) -> SearchLimit {
 // A small maze has only a few seconds to gain, so a margin that matters is small.
 pub type SmallMargin = Margin where it <= 300
 
-// Generated settings are mostly huge or tiny, so these keep to the range where they matter.
-pub data Build { acceleration: Acceleration, range: u8, allowance: u8 }
+// A robot's motors, sensors and processor. Generated numbers are mostly huge or tiny, so these keep
+// to the range where they matter.
+pub data Hardware { acceleration: Acceleration, range: u8, allowance: u8 }
 
-pub fn Build.settings(
+pub fn Hardware.settings(
   self,
   search_limit: SearchLimit = :seconds(0),
   margin: Margin = 0,

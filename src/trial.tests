@@ -3,13 +3,16 @@ import ./maze as mazes
 import ./drive { ticks_to_roll }
 import ./units { cell_length }
 import ./samples {
-  Build, Recipe, ShortLimit, SmallMargin, has_a_plain_way, limit_of, plain_best_time,
+  Hardware, Recipe, ShortLimit, SmallMargin, has_a_plain_way, limit_of, plain_best_time,
   plain_hoped_time, plain_known_time,
 }
 
-test "it gets there and back, unless a plain search finds no way" (recipe: Recipe, build: Build) {
-  maze = recipe.build()
-  trial = run(maze, build.settings())
+test "it gets there and back, unless a plain search finds no way" (
+  recipe: Recipe,
+  hardware: Hardware,
+) {
+  maze = recipe.maze()
+  trial = run(maze, hardware.settings())
   if not has_a_plain_way(maze) {
     expect trial.robot.stage() == :gave_up and trial.laps.size == 1
     return
@@ -66,8 +69,11 @@ fn expect_best_known_run(maze: Maze, settings: Settings) {
   expect race.pauses.all(pause => pause.start == race.start)
 }
 
-test "the timed run is as quick as any through the known passages" (recipe: Recipe, build: Build) {
-  expect_best_known_run(recipe.build(), build.settings())
+test "the timed run is as quick as any through the known passages" (
+  recipe: Recipe,
+  hardware: Hardware,
+) {
+  expect_best_known_run(recipe.maze(), hardware.settings())
 }
 
 test "so it is in a full-size maze, at the extremes of each setting" {
@@ -79,7 +85,7 @@ test "so it is in a full-size maze, at the extremes of each setting" {
     has_two_goals: false,
   }
 
-  expect_best_known_run(recipe.build(), Settings {
+  expect_best_known_run(recipe.maze(), Settings {
     acceleration: each(50, 5000),
     range: each(90, Int.max_value()),
     allowance: each(1, Int.max_value()),
@@ -143,11 +149,13 @@ fn expect_sound_search(maze: Maze, settings: Settings) {
 
 test "a search keeps the first trip, and ends sure or out of time with no slower a run" (
   recipe: Recipe,
-  build: Build,
+  hardware: Hardware,
   seconds: ShortLimit?,
 ) {
-  maze = recipe.build()
-  if not maze.goals.has(maze.start) { expect_sound_search(maze, build.settings(limit_of(seconds))) }
+  maze = recipe.maze()
+  if not maze.goals.has(maze.start) {
+    expect_sound_search(maze, hardware.settings(limit_of(seconds)))
+  }
 }
 
 test "so it does in a full-size maze, whenever the time runs out" {
@@ -159,7 +167,7 @@ test "so it does in a full-size maze, whenever the time runs out" {
     has_two_goals: false,
   }
 
-  expect_sound_search(recipe.build(), Settings {
+  expect_sound_search(recipe.maze(), Settings {
     acceleration: 400,
     range: each(90, Int.max_value()),
     allowance: each(1, Int.max_value()),
@@ -185,13 +193,13 @@ fn expect_margin_ends_search_no_later(maze: Maze, settings: Settings) {
 
 test "a margin ends a search no later, and costs the run no more than itself" (
   recipe: Recipe,
-  build: Build,
+  hardware: Hardware,
   seconds: ShortLimit?,
   margin: SmallMargin,
 ) {
-  maze = recipe.build()
+  maze = recipe.maze()
   if maze.goals.has(maze.start) { return }
-  expect_margin_ends_search_no_later(maze, build.settings(limit_of(seconds), margin))
+  expect_margin_ends_search_no_later(maze, hardware.settings(limit_of(seconds), margin))
 }
 
 test "so it does in a full-size maze, whichever of the margin and the limit comes first" {
@@ -203,7 +211,7 @@ test "so it does in a full-size maze, whichever of the margin and the limit come
     has_two_goals: false,
   }
 
-  expect_margin_ends_search_no_later(recipe.build(), Settings {
+  expect_margin_ends_search_no_later(recipe.maze(), Settings {
     acceleration: 400,
     range: 270,
     allowance: 4,

@@ -1,12 +1,12 @@
-import ./samples { Build, Recipe, plain_best_time, plain_hoped_time, plain_known_time }
+import ./samples { Hardware, Recipe, plain_best_time, plain_hoped_time, plain_known_time }
 import ./trial
 
-test "the verdict on a trial's map is that of a plain search" (recipe: Recipe, build: Build) {
-  maze = recipe.build()
+test "the verdict on a trial's map is that of a plain search" (recipe: Recipe, hardware: Hardware) {
+  maze = recipe.maze()
   if maze.goals.has(maze.start) { return }
 
-  acceleration = build.acceleration
-  map = trial.run(maze, build.settings()).robot.map
+  acceleration = hardware.acceleration
+  map = trial.run(maze, hardware.settings()).robot.map
   known = plain_known_time(maze, acceleration, map) else return
   best = plain_best_time(maze, acceleration)
   hoped = plain_hoped_time(maze, acceleration, map)
