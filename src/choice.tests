@@ -1,7 +1,7 @@
 import random
 import ./drive { ticks_to_roll }
 import ./grid { Grid, cell_at }
-import ./samples { Percent, Recipe, plain_hoped_time, plain_hoped_time_along, plain_known_time }
+import ./samples { Percent, RaceRecipe, plain_hoped_time, plain_hoped_time_along, plain_known_time }
 import ./units { quarter_turn }
 
 // Returns how many repairs that took.
@@ -12,13 +12,11 @@ fn Choice.settle(edit self, map: WallMap) -> Int {
 }
 
 test "it picks an unsensed wall on a quickest hoped-for route, just when that's worth it" (
-  recipe: Recipe,
+  recipe: RaceRecipe,
   acceleration: Acceleration,
   unsensed: Percent,
 ) {
   maze = recipe.maze()
-  if maze.goals.has(maze.start) { return }
-
   var map = WallMap.new(maze.grid), rng = random.new(recipe.seed)
   for slot, is_wall in maze.walls {
     if rng.below(if is_wall { 100 } else { 1000 }) >= unsensed { _ = map.record(slot, is_wall) }

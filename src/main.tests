@@ -3,7 +3,9 @@ import server/scenarios { CommandResult, run_command, write_file }
 import ./grid { Cell, Heading, column_of, row_of }
 import ./picture { cell_name }
 import ./robot { memory_bytes }
-import ./samples { Hardware, Recipe, ShortLimit, SmallMargin, file_of, has_a_plain_way, limit_of }
+import ./samples {
+  Hardware, RaceRecipe, ShortLimit, SmallMargin, file_of, has_a_plain_way, limit_of,
+}
 import ./settings { Margin }
 
 const small: Str = embed "../mazes/small.txt"
@@ -386,14 +388,12 @@ fn retrace(maze: mazes.Maze, timeline: Str) -> (List<(Cell, Heading)>, Cell) {
 }
 
 test "the report tells of drives that the maze allows, and ends as a plain search does" (
-  recipe: Recipe,
+  recipe: RaceRecipe,
   hardware: Hardware,
   seconds: ShortLimit?,
   margin: SmallMargin,
 ) with scenarios {
   maze = recipe.maze()
-  if maze.goals.has(maze.start) { return }
-
   Settings { acceleration, range, allowance, .. } = hardware.settings()
   accel = "{acceleration / 100}.{(acceleration % 100).zero_pad(2)}"
   limit = " --search {limit_of(seconds)}"
@@ -440,14 +440,12 @@ test "the report tells of drives that the maze allows, and ends as a plain searc
 }
 
 test "a trial says that it ignores the margin just when it does, and says nothing else" (
-  recipe: Recipe,
+  recipe: RaceRecipe,
   seconds: ShortLimit?,
   margin: Margin,
   is_brief: Bool,
 ) with scenarios {
   maze = recipe.maze()
-  if maze.goals.has(maze.start) { return }
-
   options = "- --search {limit_of(seconds)}{if is_brief { " --brief" } else { "" }}"
   with_tool(() => {
     plain = run_command(options, input: file_of(maze))

@@ -1,4 +1,4 @@
-import ./samples { Recipe, cells_of, file_of }
+import ./samples { RaceRecipe, cells_of, file_of }
 
 const bend = "o---o---o\n| G     |\no---o   o\n| S     |\no---o---o\n"
 
@@ -12,10 +12,8 @@ test "reads the walls, the start and the goal" {
     == [none, none, cell_at(1, 0), cell_at(0, 1)]
 }
 
-test "any maze that's written out reads back the same" (recipe: Recipe) {
+test "any maze that's written out reads back the same" (recipe: RaceRecipe) {
   maze = recipe.maze()
-  if maze.goals.has(maze.start) { return }
-
   parsed = parse(file_of(maze))
   expect parsed.grid == maze.grid and parsed.start == maze.start and parsed.goals == maze.goals
   for cell in cells_of(maze.grid) {

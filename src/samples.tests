@@ -15,6 +15,14 @@ pub type Percent = Int where 0 <= it <= 100
 // then has some of its walls knocked out and some of its passages blocked.
 pub data Recipe { grid: Grid, seed: u64, opened: Percent, blocked: Percent, has_two_goals: Bool }
 
+// In a maze with no more cells than goals, the start is a goal too. The robot copes, but there's no
+// race to time, and a maze file can't say it. These are all the other recipes.
+pub type RaceRecipe = Recipe where Int(it.grid.width) * it.grid.height > it.goal_count()
+
+pub fn Recipe.goal_count(self) -> Size {
+  if @has_two_goals { 2 } else { 1 }
+}
+
 pub fn Recipe.maze(self) -> Maze {
   var rng = random.new(@seed), walls = [true; max_slots]
   var path: List<Cell> = [cell_at(0, 0)], seen = Set.of(path)
@@ -36,11 +44,11 @@ pub fn Recipe.maze(self) -> Maze {
 
   var cells = cells_of(@grid), goals = CellSet.new()
   rng.shuffle(edit cells)
-  for cell in cells.last_items(if @has_two_goals { 2 } else { 1 }) { goals.add(cell) }
+  for cell in cells.last_items(@goal_count()) { goals.add(cell) }
   Maze { grid: @grid, walls, start: cells[0], goals }
 }
 
-// Writes a maze file. It can't show a start that's also a goal.
+// Writes a maze file, for the maze of a RaceRecipe.
 pub fn file_of(maze: Maze) -> Text {
   var text = "o{"---o".repeat(maze.grid.width)}\n"
   for row in reverse 0..Int(maze.grid.height) {

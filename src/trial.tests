@@ -3,23 +3,28 @@ import ./maze as mazes
 import ./drive { ticks_to_roll }
 import ./units { cell_length }
 import ./samples {
-  Hardware, Recipe, ShortLimit, SmallMargin, has_a_plain_way, limit_of, plain_best_time,
+  Hardware, RaceRecipe, Recipe, ShortLimit, SmallMargin, has_a_plain_way, limit_of, plain_best_time,
   plain_hoped_time, plain_known_time,
 }
 
-test "it gets there and back, unless a plain search finds no way" (
-  recipe: Recipe,
-  hardware: Hardware,
-) {
+test "it finishes, unless a plain search finds no way" (recipe: Recipe, hardware: Hardware) {
   maze = recipe.maze()
   trial = run(maze, hardware.settings())
-  if not has_a_plain_way(maze) {
+  if has_a_plain_way(maze) {
+    expect trial.robot.stage() == :finished
+  } else {
     expect trial.robot.stage() == :gave_up and trial.laps.size == 1
-    return
   }
 
-  expect trial.robot.stage() == :finished
-  if maze.goals.has(maze.start) { return }  // A maze file can't say this, but a recipe can.
+  known = plain_known_time(maze, hardware.acceleration, trial.robot.map)
+  expect (known is none) == (trial.robot.stage() is :gave_up)
+}
+
+test "the first trip goes to a goal and back" (recipe: RaceRecipe, hardware: Hardware) {
+  maze = recipe.maze()
+  if not has_a_plain_way(maze) { return }
+
+  trial = run(maze, hardware.settings())
   (out, back) = (trial.laps[0].path, trial.laps[1].path)
   expect out[0] == maze.start and maze.goals.has(back[0])
   expect out.last() == back[0] and back.last() == maze.start
@@ -54,7 +59,7 @@ fn expect_best_known_run(maze: Maze, settings: Settings) {
   trial = run(maze, settings)
   best = plain_known_time(maze, settings.acceleration, trial.robot.map)
   expect (best is none) == (trial.robot.stage() is :gave_up)
-  if best is none or maze.goals.has(maze.start) { return }
+  if best is none { return }
 
   expect trial.laps.map(lap => lap.stage) == [:seeking, :returning, :racing]
   race = trial.laps[2]
@@ -70,7 +75,7 @@ fn expect_best_known_run(maze: Maze, settings: Settings) {
 }
 
 test "the timed run is as quick as any through the known passages" (
-  recipe: Recipe,
+  recipe: RaceRecipe,
   hardware: Hardware,
 ) {
   expect_best_known_run(recipe.maze(), hardware.settings())
@@ -148,14 +153,12 @@ fn expect_sound_search(maze: Maze, settings: Settings) {
 }
 
 test "a search keeps the first trip, and ends sure or out of time with no slower a run" (
-  recipe: Recipe,
+  recipe: RaceRecipe,
   hardware: Hardware,
   seconds: ShortLimit?,
 ) {
   maze = recipe.maze()
-  if not maze.goals.has(maze.start) {
-    expect_sound_search(maze, hardware.settings(limit_of(seconds)))
-  }
+  expect_sound_search(maze, hardware.settings(limit_of(seconds)))
 }
 
 test "so it does in a full-size maze, whenever the time runs out" {
@@ -192,13 +195,12 @@ fn expect_margin_ends_search_no_later(maze: Maze, settings: Settings) {
 }
 
 test "a margin ends a search no later, and costs the run no more than itself" (
-  recipe: Recipe,
+  recipe: RaceRecipe,
   hardware: Hardware,
   seconds: ShortLimit?,
   margin: SmallMargin,
 ) {
   maze = recipe.maze()
-  if maze.goals.has(maze.start) { return }
   expect_margin_ends_search_no_later(maze, hardware.settings(limit_of(seconds), margin))
 }
 

@@ -1,10 +1,11 @@
-import ./samples { Hardware, Recipe, plain_best_time, plain_hoped_time, plain_known_time }
+import ./samples { Hardware, RaceRecipe, plain_best_time, plain_hoped_time, plain_known_time }
 import ./trial
 
-test "the verdict on a trial's map is that of a plain search" (recipe: Recipe, hardware: Hardware) {
+test "the verdict on a trial's map is that of a plain search" (
+  recipe: RaceRecipe,
+  hardware: Hardware,
+) {
   maze = recipe.maze()
-  if maze.goals.has(maze.start) { return }
-
   acceleration = hardware.acceleration
   map = trial.run(maze, hardware.settings()).robot.map
   known = plain_known_time(maze, acceleration, map) else return
