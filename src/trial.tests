@@ -3,9 +3,39 @@ import ./maze as mazes
 import ./drive { ticks_to_roll }
 import ./units { cell_length }
 import ./samples {
-  Hardware, RaceRecipe, Recipe, ShortLimit, SmallMargin, has_a_plain_way, limit_of, plain_best_time,
-  plain_hoped_time, plain_known_time,
+  Hardware, Percent, RaceRecipe, Recipe, ShortLimit, SmallMargin, has_a_plain_way, limit_of,
+  plain_best_time, plain_hoped_time, plain_known_time,
 }
+
+// Returns the first lap of this stage. Only `returning` can come twice.
+fn Trial.lap(self, stage: LapStage) -> Lap {
+  @laps.first_where(lap => lap.stage == stage) else panic("there's no {stage} lap")
+}
+
+fn Trial.first_trip(self) -> [Lap] { @laps.first_items(2) }
+
+fn Trial.race_time(self) -> Int {
+  race = @lap(:racing)
+  race.end - (race.set_off else panic("the start isn't a goal"))
+}
+
+// How much quicker the timed run would be if every unsensed wall were a gap.
+fn Trial.hoped_gain(self, maze: Maze) -> Int {
+  hoped = plain_hoped_time(maze, @body.acceleration, @robot.map) else panic("it has raced")
+  @race_time() - hoped
+}
+
+fn full_size_maze(seed: u64, opened: Percent = 15, blocked: Percent = 20) -> Maze {
+  Recipe {
+    grid: Grid { width: 16, height: 16 },
+    seed,
+    opened,
+    blocked,
+    has_two_goals: false,
+  }.maze()
+}
+
+// The first trip
 
 test "it finishes, unless a plain search finds no way" (recipe: Recipe, hardware: Hardware) {
   maze = recipe.maze()
@@ -25,7 +55,7 @@ test "the first trip goes to a goal and back" (recipe: RaceRecipe, hardware: Har
   if not has_a_plain_way(maze) { return }
 
   trial = run(maze, hardware.settings())
-  (out, back) = (trial.laps[0].path, trial.laps[1].path)
+  (out, back) = (trial.lap(:seeking).path, trial.lap(:returning).path)
   expect out[0] == maze.start and maze.goals.has(back[0])
   expect out.last() == back[0] and back.last() == maze.start
 }
@@ -50,10 +80,12 @@ test "a slow planner pauses where a fast one doesn't" {
   fast = run(maze, Settings { acceleration: 5000, range: 90, allowance: 1000 })
   slow = run(maze, Settings { acceleration: 5000, range: 90, allowance: 1 })
   expect fast.laps.all(lap => lap.pauses.is_empty())
-  expect slow.laps[0].pauses.any(pause => pause.step > 0)
-  expect slow.laps[0].end > fast.laps[0].end
-  expect slow.laps[0].pauses.all(pause => pause.repairs == pause.ticks)
+  expect slow.lap(:seeking).pauses.any(pause => pause.step > 0)
+  expect slow.lap(:seeking).end > fast.lap(:seeking).end
+  expect slow.lap(:seeking).pauses.all(pause => pause.repairs == pause.ticks)
 }
+
+// The timed run
 
 fn expect_best_known_run(maze: Maze, settings: Settings) {
   trial = run(maze, settings)
@@ -62,8 +94,8 @@ fn expect_best_known_run(maze: Maze, settings: Settings) {
   if best is none { return }
 
   expect trial.laps.map(lap => lap.stage) == [:seeking, :returning, :racing]
-  race = trial.laps[2]
-  expect race.set_off.map(start => race.end - start) == best
+  expect trial.race_time() == best
+  race = trial.lap(:racing)
   expect race.path[0] == maze.start and maze.goals.has(race.path[race.path.size - 1])
   for i in 1..race.path.size {
     expect Heading.all.any(
@@ -81,74 +113,90 @@ test "the timed run is as quick as any through the known passages" (
   expect_best_known_run(recipe.maze(), hardware.settings())
 }
 
-test "so it is in a full-size maze, at the extremes of each setting" {
-  recipe = Recipe {
-    grid: Grid { width: 16, height: 16 },
-    seed: 1,
-    opened: each(0, 15),
-    blocked: 0,
-    has_two_goals: false,
-  }
-
-  expect_best_known_run(recipe.maze(), Settings {
+test "in a full-size maze, the timed run is the quickest known at the extremes of each setting" {
+  expect_best_known_run(full_size_maze(seed: 1, opened: each(0, 15), blocked: 0), Settings {
     acceleration: each(50, 5000),
     range: each(90, Int.max_value()),
     allowance: each(1, Int.max_value()),
   })
 }
 
-fn Trial.race_time(self) -> Int {
-  race = @laps[@laps.size - 1]
-  race.end - (race.set_off else panic("the start isn't a goal"))
+// The search
+
+// A trial, beside the same one with no search.
+data Comparison { maze: Maze, settings: Settings, trial: Trial, unsearched: Trial }
+
+fn Comparison.deadline(self) -> Int {
+  if @settings.search_limit is :seconds(count) { 100 * Int(count) } else { Int.max_value() }
 }
 
-// How much quicker the timed run would be if every unsensed wall were a gap.
-fn Trial.hoped_gain(self, maze: Maze) -> Int {
-  hoped = plain_hoped_time(maze, @body.acceleration, @robot.map) else panic("it has raced")
-  @race_time() - hoped
+// This is worked out here, and not by `margin_in_force`, so that it checks that too.
+fn Comparison.margin(self) -> Int {
+  if @settings.search_limit is :unlimited { 0 } else { @settings.margin }
 }
 
 fn expect_sound_search(maze: Maze, settings: Settings) {
-  plain = run(maze, Settings { ..settings, search_limit: :seconds(0), margin: 0 })
   trial = run(maze, settings)
-  expect trial.laps.first_items(2) == plain.laps.first_items(2)
-  expect trial.robot.stage() == plain.robot.stage()
-  if plain.robot.stage() is :gave_up { return }
+  unsearched = run(maze, Settings { ..settings, search_limit: :seconds(0), margin: 0 })
+  both = Comparison { maze, settings, trial, unsearched }
+  both.expect_same_first_trip()
+  if unsearched.robot.stage() is :gave_up { return }
 
-  deadline = if settings.search_limit is :seconds(count) {
-    100 * Int(count)
+  if unsearched.lap(:returning).end >= both.deadline() {
+    both.expect_no_search()
   } else {
-    Int.max_value()
+    both.expect_laps_in_order()
+    both.expect_deadline_kept()
+    both.expect_no_slower_race()
+    both.expect_margin_kept()
   }
+}
 
-  if plain.laps[1].end >= deadline {
-    expect trial.laps == plain.laps and trial.robot.confidence is :unsure
-    return
-  }
+fn Comparison.expect_same_first_trip(self) {
+  expect @trial.first_trip() == @unsearched.first_trip()
+  expect @trial.robot.stage() == @unsearched.robot.stage()
+}
 
-  search = trial.laps[2]
-  way_home: List<LapStage> = if search.path.last() == maze.start { [] } else { [:returning] }
-  expect trial.laps[2..].map(lap => lap.stage) == [:searching] + way_home + [:racing]
-  expect trial.laps[trial.laps.size - 1].path[0] == maze.start
+fn Comparison.expect_no_search(self) {
+  expect @trial.laps == @unsearched.laps and @trial.robot.confidence is :unsure
+}
 
-  (map, acceleration, time) = (trial.robot.map, settings.acceleration, trial.race_time())
-  expect time == plain_known_time(maze, acceleration, map)
-  expect time <= plain.race_time()
-  best = plain_best_time(maze, acceleration) else panic("the robot found a route")
-  margin = if settings.search_limit is :unlimited { 0 } else { settings.margin }
-  match trial.robot.confidence {
-    :sure => expect search.end <= deadline and trial.hoped_gain(maze) == 0 and time == best
-    :within_margin => {
-      expect search.end <= deadline and margin > 0
-      expect trial.hoped_gain(maze) <= margin and time - best <= margin
-    }
+fn Comparison.expect_laps_in_order(self) {
+  is_home = @trial.lap(:searching).path.last() == @maze.start
+  way_home: List<LapStage> = if is_home { [] } else { [:returning] }
+  expect @trial.laps.map(lap => lap.stage)
+    == [:seeking, :returning, :searching] + way_home + [:racing]
+  expect @trial.lap(:racing).path[0] == @maze.start
+}
+
+fn Comparison.expect_deadline_kept(self) {
+  overrun = @trial.lap(:searching).end - @deadline()
+  if @trial.robot.confidence is :unsure {
     // It has one straight to finish at most.
-    :unsure =>
-      expect 0 <= search.end - deadline <= ticks_to_roll(15 * cell_length, acceleration) + 1
+    expect 0 <= overrun <= ticks_to_roll(15 * cell_length, @settings.acceleration) + 1
+  } else {
+    expect overrun <= 0
+  }
+}
+
+fn Comparison.expect_no_slower_race(self) {
+  expect @trial.race_time() == plain_known_time(@maze, @settings.acceleration, @trial.robot.map)
+  expect @trial.race_time() <= @unsearched.race_time()
+}
+
+// It leaves no more to gain than it says, and stays at home if there's too little from the first.
+fn Comparison.expect_margin_kept(self) {
+  best = plain_best_time(@maze, @settings.acceleration) else panic("the robot found a route")
+  (hoped_gain, real_gain) = (@trial.hoped_gain(@maze), @trial.race_time() - best)
+  match @trial.robot.confidence {
+    :sure => expect hoped_gain == 0 and real_gain == 0
+    :within_margin => expect @margin() > 0 and hoped_gain <= @margin() and real_gain <= @margin()
+    :unsure => {}
   }
 
-  if plain.hoped_gain(maze) <= margin {
-    expect search.path == [maze.start] and map == plain.robot.map
+  if @unsearched.hoped_gain(@maze) <= @margin() {
+    expect @trial.lap(:searching).path == [@maze.start]
+    expect @trial.robot.map == @unsearched.robot.map
   }
 }
 
@@ -157,20 +205,11 @@ test "a search keeps the first trip, and ends sure or out of time with no slower
   hardware: Hardware,
   seconds: ShortLimit?,
 ) {
-  maze = recipe.maze()
-  expect_sound_search(maze, hardware.settings(limit_of(seconds)))
+  expect_sound_search(recipe.maze(), hardware.settings(limit_of(seconds)))
 }
 
-test "so it does in a full-size maze, whenever the time runs out" {
-  recipe = Recipe {
-    grid: Grid { width: 16, height: 16 },
-    seed: each(1, 2, 3),
-    opened: 15,
-    blocked: 20,
-    has_two_goals: false,
-  }
-
-  expect_sound_search(recipe.maze(), Settings {
+test "in a full-size maze, a search leaves no slower a run, whenever the time runs out" {
+  expect_sound_search(full_size_maze(seed: each(1, 2, 3)), Settings {
     acceleration: 400,
     range: each(90, Int.max_value()),
     allowance: each(1, Int.max_value()),
@@ -178,13 +217,15 @@ test "so it does in a full-size maze, whenever the time runs out" {
   })
 }
 
+// The margin
+
 fn expect_margin_ends_search_no_later(maze: Maze, settings: Settings) {
   expect_sound_search(maze, settings)
   trial = run(maze, settings)
   full = run(maze, Settings { ..settings, margin: 0 })
   if trial.robot.confidence is :within_margin {
     // Until then, it has driven and paused just as it would with no margin.
-    (cut, whole) = (trial.laps[2], full.laps[2])
+    (cut, whole) = (trial.lap(:searching), full.lap(:searching))
     last = cut.pauses.size - 1
     expect cut.path == whole.path.first_items(cut.path.size) and cut.end <= whole.end
     expect cut.pauses[..last] == whole.pauses[..last]
@@ -200,20 +241,11 @@ test "a margin ends a search no later, and costs the run no more than itself" (
   seconds: ShortLimit?,
   margin: SmallMargin,
 ) {
-  maze = recipe.maze()
-  expect_margin_ends_search_no_later(maze, hardware.settings(limit_of(seconds), margin))
+  expect_margin_ends_search_no_later(recipe.maze(), hardware.settings(limit_of(seconds), margin))
 }
 
-test "so it does in a full-size maze, whichever of the margin and the limit comes first" {
-  recipe = Recipe {
-    grid: Grid { width: 16, height: 16 },
-    seed: each(1, 2, 3),
-    opened: 15,
-    blocked: 20,
-    has_two_goals: false,
-  }
-
-  expect_margin_ends_search_no_later(recipe.maze(), Settings {
+test "in a full-size maze, a margin ends a search no later, whether or not the limit comes first" {
+  expect_margin_ends_search_no_later(full_size_maze(seed: each(1, 2, 3)), Settings {
     acceleration: 400,
     range: 270,
     allowance: 4,
