@@ -37,6 +37,13 @@ const unsure_of_detour = """
 
   """
 
+const best_of_detour = "Timed run: 3.93 s for 10 cells and 4 turns, at up to 1.45 m/s.\n" + sure
+const best_of_small = "Timed run: 1.83 s for 7 cells and 1 turn, at up to 1.68 m/s.\n" + sure
+const best_run_of_contest = "Timed run: 19.19 s for 48 cells and 23 turns, at up to 2.24 m/s.\n"
+
+// Writes a count of hundredths as an option takes it.
+fn two_places(count: Int) -> Text { "{count / 100}.{(count % 100).zero_pad(2)}" }
+
 fn with_tool(scene: fn()) {
   scenarios.run(main, autostart: false, files: [("small", small), ("sealed", sealed)], scene)
 }
@@ -47,6 +54,7 @@ test "the whole report" with scenarios {
     expect run_command("small --accel 20 --think 1") == CommandResult { stdout: small_report }
     expect run_command("- --accel 20 --think 1", input: small).stdout == small_report
     expect run_command("-", input: sealed) == CommandResult { exit_code: 1, stdout: sealed_report }
+    expect run_command("sealed") == CommandResult { exit_code: 1, stdout: sealed_report }
     expect run_command("- --search 3600 --margin 1", input: late)
       == CommandResult { stdout: late_report }
   })
@@ -63,15 +71,6 @@ test "a drive of more than 16 legs goes on in the next line" with scenarios {
   with_tool(() => {
     expect run_command("- --think 1000000", input: stairs)
       == CommandResult { stdout: stairs_report }
-  })
-}
-
-test "an unreachable goal has no timed run, and exits with 1" with scenarios {
-  with_tool(() => {
-    outcome = run_command("sealed")
-    expect outcome.exit_code == 1 and outcome.stdout.contains("C1   gives up\n")
-    expect outcome.stdout.ends_with("the walls that were sensed cut it off from the start.\n")
-    expect not outcome.stdout.contains("TIMED RUN")
   })
 }
 
@@ -100,9 +99,7 @@ test "the report says when an unseen route might be quicker" with scenarios {
 
 test "--brief prints only the result" with scenarios {
   with_tool(() => {
-    expect run_command("small --brief") == CommandResult {
-      stdout: "Timed run: 1.83 s for 7 cells and 1 turn, at up to 1.68 m/s.\n" + sure,
-    }
+    expect run_command("small --brief") == CommandResult { stdout: best_of_small }
 
     expect run_command("- --brief", input: detour) == CommandResult { stdout: unsure_of_detour }
     expect run_command("sealed --brief") == CommandResult { exit_code: 1, stdout: unreachable }
@@ -114,9 +111,7 @@ test "a search finds the quicker route, if there's time" with scenarios {
     expect run_command("- --search {each(0, 1)} --brief", input: detour)
       == CommandResult { stdout: unsure_of_detour }
     expect run_command("- --search {each("600", "3600", "all")} --brief", input: detour)
-      == CommandResult {
-        stdout: "Timed run: 3.93 s for 10 cells and 4 turns, at up to 1.45 m/s.\n" + sure,
-      }
+      == CommandResult { stdout: best_of_detour }
   })
 }
 
@@ -128,10 +123,37 @@ test "an unreachable goal gets no search" with scenarios {
   })
 }
 
+// The parts of a report that the tests read. With an unreachable goal, the race's are empty.
+data Sections {
+  heading: Text,
+  exploration: Text,
+  race: Text = "",
+  race_map: Text = "",
+  conclusion: Text,
+}
+
+fn sections_of(stdout: Str) -> Sections {
+  match stdout.split_text("\n\n").list() {
+    [heading, exploration, _map, _totals, race, race_map, conclusion] => Sections {
+      heading,
+      exploration: exploration.trim_prefix("EXPLORATION\n"),
+      race: race.trim_prefix("TIMED RUN\n"),
+      race_map,
+      conclusion,
+    }
+    [heading, exploration, _map, _totals, conclusion] => Sections {
+      heading,
+      exploration: exploration.trim_prefix("EXPLORATION\n"),
+      conclusion,
+    }
+    else => panic("this isn't a report: {stdout}")
+  }
+}
+
 // Returns the exploration's timeline from where the robot first gets home.
 fn search_lines(options: Str, maze: Str) -> List<Text> {
-  sections = run_command("- {options}", input: maze).stdout.split_text("\n\n").list()
-  lines = sections[1].lines().map(line => line.words().list().join(" "))
+  sections = sections_of(run_command("- {options}", input: maze).stdout)
+  lines = sections.exploration.lines().map(line => line.words().list().join(" "))
   home = lines.find_where(line => line.ends_with("is back at the start")) else panic("it got lost")
   copy lines[home..]
 }
@@ -215,9 +237,8 @@ test "a place that it wanted to see may be walled off" with scenarios {
 
 test "in the contest maze, it's sure and home by 400 s" with scenarios {
   with_tool(() => {
-    expect run_command("- --search all --brief", input: contest) == CommandResult {
-      stdout: "Timed run: 19.19 s for 48 cells and 23 turns, at up to 2.24 m/s.\n" + sure,
-    }
+    expect run_command("- --search all --brief", input: contest)
+      == CommandResult { stdout: best_run_of_contest + sure }
 
     lines = search_lines("--search all", contest)
     (time, event) = lines[lines.size - 1].cut(' ')
@@ -239,9 +260,8 @@ test "it sets out only for a gain of more than the margin" with scenarios {
       == CommandResult { stdout: unsure_of_detour }
     expect run_command("- --search 600 --margin {each("2.15", "1")} --brief", input: detour)
       == CommandResult { stdout: unsure_of_detour.replace("2.77", "3.93") }
-    expect run_command("- --search 600 --margin 0.99 --brief", input: detour) == CommandResult {
-      stdout: "Timed run: 3.93 s for 10 cells and 4 turns, at up to 1.45 m/s.\n" + sure,
-    }
+    expect run_command("- --search 600 --margin 0.99 --brief", input: detour)
+      == CommandResult { stdout: best_of_detour }
   })
 }
 
@@ -265,20 +285,18 @@ test "when the margin ends a search, it goes home without saying that it's sure"
   })
 }
 
-test "in the contest maze, a margin of a second saves the last four looks" with scenarios {
+test "in the contest maze, a margin of a second gets it home sooner, with as quick a run"
+    with scenarios {
   with_tool(() => {
     expect run_command("- --search 600 --margin 1 --brief", input: contest) == CommandResult {
-      stdout: "Timed run: 19.19 s for 48 cells and 23 turns, at up to 2.24 m/s.\n"
+      stdout: best_run_of_contest
         + "Not sure: an unseen route might take 18.36 s. The maze's best is 19.19 s.\n",
     }
 
     lines = search_lines("--search 600 --margin 1", contest)
     expect lines.has("178.79 s N10 finds no gain worth looking for")
     expect lines.last() == "195.06 s A1 is back at the start"
-
-    expect run_command("- --search all --margin 0 --brief", input: contest) == CommandResult {
-      stdout: "Timed run: 19.19 s for 48 cells and 23 turns, at up to 2.24 m/s.\n" + sure,
-    }
+    expect search_lines("--search all", contest).last() == "236.43 s A1 is back at the start"
   })
 }
 
@@ -300,7 +318,13 @@ test "a margin that ends the search sooner can get the robot home later" with sc
       "16.30 s A5 drives S4",
       "17.49 s A1 is back at the start",
     ]
+  })
+}
 
+test "with a margin of 0, a search with no limit finds the best route" with scenarios {
+  with_tool(() => {
+    expect run_command("- --search all --margin 0 --brief", input: contest)
+      == CommandResult { stdout: best_run_of_contest + sure }
     expect run_command("- --search all --margin 0.00 --brief", input: late) == CommandResult {
       stdout: "Timed run: 4.51 s for 11 cells and 5 turns, at up to 1.68 m/s.\n" + sure,
     }
@@ -342,10 +366,8 @@ test "with no limit, it ends sure whatever the margin, and says that it ignores 
     expect run_command("- --search all --margin {each("1", "60")}", input: detour)
       == CommandResult { ..run_command("- --search all", input: detour), stderr: margin_ignored }
 
-    expect run_command("- --search all --margin 2.16 --brief", input: detour) == CommandResult {
-      stdout: "Timed run: 3.93 s for 10 cells and 4 turns, at up to 1.45 m/s.\n" + sure,
-      stderr: margin_ignored,
-    }
+    expect run_command("- --search all --margin 2.16 --brief", input: detour)
+      == CommandResult { stdout: best_of_detour, stderr: margin_ignored }
 
     expect run_command("sealed --margin 0.01 --search all --brief")
       == CommandResult { exit_code: 1, stdout: unreachable, stderr: margin_ignored }
@@ -387,51 +409,80 @@ fn retrace(maze: mazes.Maze, timeline: Str) -> (List<(Cell, Heading)>, Cell) {
   (steps, at)
 }
 
-test "the report tells of drives that the maze allows, and ends as a plain search does" (
-  recipe: RaceRecipe,
-  hardware: Hardware,
-  seconds: ShortLimit?,
-  margin: SmallMargin,
-) with scenarios {
-  maze = recipe.maze()
-  Settings { acceleration, range, allowance, .. } = hardware.settings()
-  accel = "{acceleration / 100}.{(acceleration % 100).zero_pad(2)}"
-  limit = " --search {limit_of(seconds)}"
-  search = each("", limit, "{limit} --margin {margin / 100}.{(margin % 100).zero_pad(2)}")
+// Any maze and robot, with any search and margin.
+data Sample { recipe: RaceRecipe, hardware: Hardware, seconds: ShortLimit?, margin: SmallMargin }
+
+// How many of the search's options are given.
+type Search = no_search | with_limit | with_margin
+
+fn Sample.run(self, search: Search) -> CommandResult {
+  Settings { acceleration, range, allowance, .. } = @hardware.settings()
+  var options = "- --accel {two_places(acceleration)} --range {range} --think {allowance}"
+  if search is not :no_search { options.add(" --search {limit_of(@seconds)}") }
+  if search is :with_margin { options.add(" --margin {two_places(@margin)}") }
+  run_command(options, input: file_of(@recipe.maze()))
+}
+
+test "the heading gives the maze, the robot and its memory" (sample: Sample) with scenarios {
+  grid = sample.recipe.grid
+  Settings { acceleration, range, allowance, .. } = sample.hardware.settings()
   with_tool(() => {
-    outcome = run_command(
-      "- --accel {accel} --range {range} --think {allowance}{search}",
-      input: file_of(maze),
-    )
-    sections = outcome.stdout.split_text("\n\n").list()
-    expect sections[0].lines() == [
-      "Maze    {maze.grid.width} x {maze.grid.height} cells",
-      "Body    accelerates at {accel} m/s², senses {range} mm",
+    stdout = sample.run(each(Search.all)).stdout
+    expect sections_of(stdout).heading.lines() == [
+      "Maze    {grid.width} x {grid.height} cells",
+      "Body    accelerates at {two_places(acceleration)} m/s², senses {range} mm",
       "Brain   repairs {allowance.with_noun("cell", "cells")} a tick, "
         + "in {memory_bytes} bytes of memory plus its call stack",
     ]
 
     // Only that line speaks of memory, so the figure never comes without what it leaves out.
-    expect outcome.stdout.count("bytes") == 1
+    expect stdout.count("bytes") == 1
+  })
+}
 
-    (_, end) = retrace(maze, sections[1].trim_prefix("EXPLORATION\n"))
+test "the report tells of drives that the maze allows, and ends as a plain search does" (
+  sample: Sample,
+) with scenarios {
+  maze = sample.recipe.maze()
+  with_tool(() => {
+    outcome = sample.run(each(Search.all))
+    sections = sections_of(outcome.stdout)
+    (_, end) = retrace(maze, sections.exploration)
     if not has_a_plain_way(maze) {
-      expect outcome.exit_code == 1 and sections[4].starts_with("The goal is unreachable")
+      expect outcome.exit_code == 1 and sections.race == "" and sections.conclusion == unreachable
       return
     }
 
-    (race, finish) = retrace(maze, sections[4].trim_prefix("TIMED RUN\n"))
+    (race, finish) = retrace(maze, sections.race)
     expect outcome.exit_code == 0 and end == maze.start and maze.goals.has(finish)
-    expect sections[6].contains(" for {race.size} cell")
+    expect sections.conclusion.contains(" for {race.size} cell")
+  })
+}
 
-    // Passing through a goal or the start in a search is no event.
-    endings = sections[1].count("is sure of its route")
-      + sections[1].count("finds no gain worth looking for")
-      + sections[1].count("runs out of search time")
-    expect sections[1].count("reaches the goal") == 1 and endings <= Int(not search.is_empty())
-    expect sections[1].count("is back at the start") <= 1 + endings
+test "a search ends with one event, and passing through a goal or the start is none" (
+  sample: Sample,
+) with scenarios {
+  if not has_a_plain_way(sample.recipe.maze()) { return }
 
-    drawing = sections[5].lines()
+  search = each(Search.all)
+  with_tool(() => {
+    timeline = sections_of(sample.run(search).stdout).exploration
+    endings = timeline.count("is sure of its route")
+      + timeline.count("finds no gain worth looking for")
+      + timeline.count("runs out of search time")
+    expect timeline.count("reaches the goal") == 1 and endings <= Int(search is not :no_search)
+    expect timeline.count("is back at the start") <= 1 + endings
+  })
+}
+
+test "the arrows on the last map follow the timed run" (sample: Sample) with scenarios {
+  maze = sample.recipe.maze()
+  if not has_a_plain_way(maze) { return }
+
+  with_tool(() => {
+    sections = sections_of(sample.run(each(Search.all)).stdout)
+    (race, _) = retrace(maze, sections.race)
+    drawing = sections.race_map.lines()
     for (cell, heading) in race[1..] {
       line = drawing[2 * (maze.grid.height - row_of(cell)) - 1]
       expect line[5 + 4 * column_of(cell)] == "^>v<"[Int(heading)]
@@ -449,10 +500,7 @@ test "a trial says that it ignores the margin just when it does, and says nothin
   options = "- --search {limit_of(seconds)}{if is_brief { " --brief" } else { "" }}"
   with_tool(() => {
     plain = run_command(options, input: file_of(maze))
-    outcome = run_command(
-      "{options} --margin {margin / 100}.{(margin % 100).zero_pad(2)}",
-      input: file_of(maze),
-    )
+    outcome = run_command("{options} --margin {two_places(margin)}", input: file_of(maze))
 
     expect plain.stderr == ""
     if seconds is none and margin > 0 {
@@ -525,8 +573,6 @@ test "a saved file may have + posts, CRLF, a byte-order mark and trailing space"
       "saved/maze.txt",
       "\u{feff}" + small.replace("o", "+").replace("\n", " \r\n") + "\r\n",
     )
-    expect run_command("saved/maze.txt --brief") == CommandResult {
-      stdout: "Timed run: 1.83 s for 7 cells and 1 turn, at up to 1.68 m/s.\n" + sure,
-    }
+    expect run_command("saved/maze.txt --brief") == CommandResult { stdout: best_of_small }
   })
 }
